@@ -1,7 +1,7 @@
 // Pages and operations for the tests of several modules.
 import ./node { Cell, Header }
 import ./operations { Operation, OperationKind }
-import ./page { Page, blank_page }
+import ./page { Page, blank_page, page_size }
 
 pub const long_value: [u8; 300] = ['n'; 300]
 
@@ -36,4 +36,25 @@ pub fn performed(operation: Operation, before: Page) -> Page {
   var after = before
   operation.perform(edit after)
   after
+}
+
+pub type Place = Int where 0 <= it < page_size
+
+// A change to a page's bytes that pays no heed to its layout.
+pub type Scribble =
+  | set(at: Place, byte: u8)
+  | fill(at: Place, size: Place, byte: u8)
+  | move(from: Place, to: Place, size: Place)
+
+pub fn scribbled(before: Page, scribbles: [Scribble]) -> Page {
+  var page = before
+  for scribble in scribbles {
+    match scribble {
+      :set(at, byte) => page[at] = byte
+      :fill(at, size, byte) => page[at..min(at + size, page_size)].fill(byte)
+      :move(from, to, size) => page.copy_items(from, to, min(size, page_size - max(from, to)))
+    }
+  }
+
+  page
 }
