@@ -1,5 +1,6 @@
 // Describes a change in every way, replays each description, and picks the one to log.
 
+import bytes { Bytes }
 import ./difference
 import ./image
 import ./moves
@@ -12,6 +13,10 @@ pub table Method | code: u8 {
   difference     | 1
   moves          | 2
   operation      | 3
+}
+
+pub Method is Bytes {
+  fn written_as(self) -> u8 { @code }
 }
 
 // `operation_record` is the operation's own account of the change, which may be wrong.
