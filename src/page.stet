@@ -10,3 +10,6 @@ pub const blank_page: Page = [0; page_size]
 
 // A page's bytes, or a description of a change to them, don't follow their format.
 pub data Malformed {}
+
+// The store's files hold something that no crash could have left there.
+pub data Damaged { reason: Text }

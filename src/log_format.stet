@@ -1,0 +1,102 @@
+// The bytes of the log: a header, and then a frame for each commit. Numbers are little-endian.
+//
+//   header   "selflog1", store id (8 bytes), log number (8), page count (4), checksum (4)
+//   frame    size of the commit (8), its checksum (4), checksum of those and of the frame's place
+//            (4), the commit
+
+must only panic explicitly
+
+import crc
+import ./logger { Commit }
+import ./page { Damaged, PageNumber }
+
+const magic = "selflog1"
+pub const header_size = 32
+const frame_head_size = 16
+
+// Each checkpoint starts a log with the next number, from 1. `page_count` is how many pages the
+// store had then.
+pub data LogHeader { store_id: u64, number: u64, page_count: PageNumber }
+
+// `end` is where the last whole commit ends. Anything after it was torn by a crash.
+pub data LogContents { header: LogHeader, commits: List<Commit>, end: Size }
+
+pub fn LogHeader.encode(self) -> List<u8> {
+  var out = copy magic.bytes
+  out.put_le64(@store_id)
+  out.put_le64(@number)
+  out.put_le32(@page_count)
+  out.put_le32(crc.crc32c(0, out))
+  out
+}
+
+// Returns the frame that holds a commit at offset `at` of the log.
+pub fn frame(header: LogHeader, at: Size, commit: Commit) -> List<u8> {
+  payload = commit.encode()
+  var out = List<u8>()
+  out.put_le64(u64(payload.size))
+  out.put_le32(crc.crc32c(0, payload))
+  out.put_le32(head_checksum(header, at, out))
+  out.extend(payload)
+  out
+}
+
+pub fn parse(log: [u8]) -> LogContents fails Damaged {
+  claim if succeeds { result.end <= log.size }
+
+  header = parse_header(log) else fail Damaged { reason: "the log has no valid header" }
+  var commits = List<Commit>(), end: Size = header_size
+  while payload_at(log, header, end) is some(payload) {
+    commits.push(logger.decode_commit(payload) else fail damaged_commit(end))
+    end += frame_head_size + payload.size
+  }
+
+  // A commit is synced before the next is written, so a crash can only tear the last one.
+  for at in end + 1..log.size {
+    if has_frame_head(log, header, at) { fail damaged_commit(end) }
+  }
+
+  LogContents { header, commits, end }
+}
+
+fn damaged_commit(at: Size) -> Damaged {
+  Damaged { reason: "the commit at byte {at} of the log is corrupt" }
+}
+
+fn parse_header(log: [u8]) -> LogHeader? {
+  claim if result is not none { log.size >= header_size }
+
+  if log.size < header_size { return none }
+  header = LogHeader {
+    store_id: log.load_le64(8),
+    number: log.load_le64(16),
+    page_count: log.load_le32(24),
+  }
+
+  if log.starts_with(header.encode()) { header } else { none }
+}
+
+// The place is part of the checksum, so that neither a frame left over from another log nor one
+// inside a stored value passes for a frame of this log.
+fn head_checksum(header: LogHeader, at: Size, head: [u8]) -> u32 {
+  var place = [u8(0); 24]
+  place.store_le64(0, header.store_id)
+  place.store_le64(8, header.number)
+  place.store_le64(16, u64(at))
+  crc.crc32c(crc.crc32c(0, place), head)
+}
+
+// Checking the size first keeps a search through torn bytes from meeting a checksum by chance.
+fn has_frame_head(log: [u8], header: LogHeader, at: Size) -> Bool {
+  head = log.slice(at, at + frame_head_size) else return false
+  0 < head.load_le64(0) < 1 << 48 and head.load_le32(12) == head_checksum(header, at, head[..12])
+}
+
+fn payload_at(log: [u8], header: LogHeader, at: Size) -> [u8]? {
+  claim if result is some(payload) { at + frame_head_size + payload.size <= log.size }
+
+  if not has_frame_head(log, header, at) { return none }
+  rest = log[at + frame_head_size..]
+  payload = try rest.slice(0, try Size.of(log.load_le64(at)))
+  if crc.crc32c(0, payload) == log.load_le32(at + 8) { payload } else { none }
+}

@@ -1,0 +1,53 @@
+import ./logger { Logger, Version }
+import ./page { blank_page }
+
+const sample_header = LogHeader { store_id: 77, number: 3, page_count: 9 }
+
+fn sample_commit(number: PageNumber) -> Commit {
+  var changes = Logger.new(), after = blank_page
+  after[0] = 1
+  _ = changes.log(number, Version { generation: 0, page: blank_page }, after, [])
+  changes.take_commit()
+}
+
+// A log of three commits, and where its header and each of them ends.
+fn sample_log() -> (List<u8>, List<Size>) {
+  var log = sample_header.encode(), ends: List<Size> = [header_size]
+  for number in 1..=3 {
+    log.extend(frame(sample_header, log.size, sample_commit(u32(number))))
+    ends.push(log.size)
+  }
+
+  (log, ends)
+}
+
+test "a log that's cut anywhere keeps exactly its whole commits" {
+  (log, ends) = sample_log()
+  commits: List<Commit> = [sample_commit(1), sample_commit(2), sample_commit(3)]
+  for size in header_size..=log.size {
+    whole = ends.count(end => end <= size) - 1
+    expect parse(log[..size])
+      == LogContents { header: sample_header, commits: commits[..whole], end: ends[whole] }
+  }
+}
+
+test "a changed byte is refused, unless it's in the last commit, which then counts as torn" {
+  (log, ends) = sample_log()
+  for at in 0..log.size {
+    var changed = copy log
+    changed[at] ^= 0x10
+    if at < ends[2] {
+      expect parse(changed) fails Damaged { .. }
+    } else {
+      expect parse(changed).end == ends[2]
+    }
+  }
+}
+
+test "zeros, a repeated frame or another log's frame after the end isn't read" {
+  (log, ends) = sample_log()
+  older = LogHeader { ..sample_header, number: 2 }
+  expect parse(log + [u8(0); 100]).end == log.size
+  expect parse(log + log[ends[2]..]).end == log.size
+  expect parse(log + frame(older, log.size, sample_commit(4))).end == log.size
+}
