@@ -1,0 +1,103 @@
+// A store's folder, which holds the files `log` and `pages`. This module takes the lock, and puts
+// writes and syncs in the order that survives a crash.
+
+import io
+import ./log_format { LogContents, LogHeader }
+import ./page { Damaged }
+import ./page_file { PageFile }
+import ./pager { Pager }
+
+// Each run replays the whole log, so this limits the time that opening takes.
+pub const default_log_limit = 8 << 20
+
+pub data NoStore {}
+
+// A store that's open for reading. Writers wait until it's dropped.
+pub type Snapshot { lock: io.Lock, pub readonly log: LogContents, pub readonly pager: Pager }
+
+// A store that's open for writing. Everyone else waits until it's dropped.
+pub type Store {
+  lock: io.Lock,
+  folder: Path,
+  header: LogHeader,
+  log: io.Appender,
+  log_limit: Size,
+  pub readonly pager: Pager,
+
+  // After a failure, memory may be ahead of the files, and only opening the store again mends that.
+  has_failed: Bool = false,
+}
+
+pub fn snapshot(folder: Path) -> Snapshot {
+  lock = io.lock("{folder}/", shared: true) catch io.Error { reason: :missing, .. } {
+    fail NoStore {}
+  }
+
+  log = log_format.parse(read_log(folder) else fail NoStore {})
+  pager = Pager.recover(PageFile.open("{folder}/pages"), log)
+  Snapshot { lock, log, pager }
+}
+
+// Creates the store if there's none. It takes a checkpoint whenever its log reaches `log_limit`.
+pub fn open(folder: Path, log_limit: Size = default_log_limit) -> Store {
+  io.make_folders(folder)
+  lock = io.lock("{folder}/")
+  saved = read_log(folder) else first_header().encode()
+  contents = log_format.parse(saved)
+  pager = Pager.recover(PageFile.open("{folder}/pages"), contents)
+
+  // Saving the log afresh drops a torn end. It also makes every commit that was just read durable,
+  // which no sync does for one whose writer was killed after its own sync had failed.
+  log = start_log(folder, saved[..contents.end])
+  Store { lock, folder, header: contents.header, log, log_limit, pager }
+}
+
+// Makes all of the changes that `work` makes, or none. They're durable when this returns.
+pub fn Store.commit<E>(edit self, work: fn(edit Pager) fails E) {
+  require not @has_failed
+
+  // This comes first, so that its failure isn't reported for a commit that was made.
+  if @log.size >= @log_limit { @checkpoint() }
+
+  @has_failed = true
+  work(edit @pager)
+  commit = @pager.take_commit()
+  if not commit.records.is_empty() {
+    @log.add(log_format.frame(@header, @log.size, commit))
+    @log.sync()
+  }
+
+  @has_failed = false
+}
+
+// Moves the log's changes into the page file, and starts an empty log.
+pub fn Store.checkpoint(edit self) {
+  require not @has_failed
+
+  // The old log isn't replaced until the pages that stand in for it are on the disk.
+  claim before io.save(_, _, _) { io.File.sync returned _ }
+
+  @has_failed = true
+  @pager.write_checkpoint(@header, @log.size)
+  @header = LogHeader { ..@header, number: @header.number + 1, page_count: @pager.page_count }
+  @log = start_log(@folder, @header.encode())
+  @has_failed = false
+}
+
+fn first_header() -> LogHeader {
+  LogHeader { store_id: Random.bytes(8).load_le64(0), number: 1, page_count: 0 }
+}
+
+// Returns none if the folder holds no store. The log is a store's first file, so pages can't be
+// there without it.
+fn read_log(folder: Path) -> List<u8>? {
+  io.read("{folder}/log") catch io.Error { reason: :missing, .. } {
+    if io.exists("{folder}/pages") { fail Damaged { reason: "the log is missing" } }
+    none
+  }
+}
+
+fn start_log(folder: Path, contents: [u8]) -> io.Appender {
+  io.save("{folder}/log", contents)
+  io.open_appender("{folder}/log")
+}

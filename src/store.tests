@@ -1,0 +1,141 @@
+import system { FakeDisk }
+import ./node { Cell, Header }
+import ./page { PageNumber }
+
+with Fs, Disk, FileInfo, FileControl = FakeDisk.new()
+
+// Two pages whose links are 0, which a checkpoint has written.
+fn two_pages() -> Store {
+  var store = open("db")
+  store.commit(
+    (edit pager) => for _ in 0..2 {
+      _ = pager.add_page(:format(Header { kind: :leaf }, [Cell { key: "k", value: "v" }]))
+    }
+  )
+
+  store.checkpoint()
+  store
+}
+
+fn set_links(edit store: Store, link: PageNumber) {
+  store.commit((edit pager) => {
+    pager.change(1, :link(link))
+    pager.change(2, :link(link))
+  })
+}
+
+fn links() -> (PageNumber, PageNumber) {
+  found = snapshot("db")
+  (node.header(found.pager.read(1)).link, node.header(found.pager.read(2)).link)
+}
+
+fn complaint() -> Text {
+  _ = links() catch Damaged(damage) { return damage.reason }
+  "none"
+}
+
+// Changes both pages, and takes a checkpoint.
+fn advance(link: PageNumber) {
+  var store = open("db")
+  set_links(edit store, link)
+  store.checkpoint()
+}
+
+test "a folder with no store can't be read" {
+  expect snapshot("db") fails NoStore {}
+  io.make_folders("db")
+  expect snapshot("db") fails NoStore {}
+}
+
+test "a page's first change after each checkpoint is an image, in this run or the next" {
+  _ = two_pages()
+  for round in 1..=2 {
+    var store = open("db")
+    set_links(edit store, 1)
+    _ = take store
+    store = open("db")
+    set_links(edit store, 2)
+    _ = take store
+
+    found = snapshot("db")
+    expect found.log.commits.map(commit => commit.records.count(record => record.method == :image))
+      == [2, 0]
+    expect found.pager.version(1).generation == 1 + 2 * round
+    _ = take found
+    store = open("db")
+    store.checkpoint()
+  }
+}
+
+test "a full log brings a checkpoint" {
+  _ = two_pages()
+  var store = open("db", log_limit: 200)
+  for link in 1..=20 { set_links(edit store, u32(link)) }
+  _ = take store
+  expect io.read("db/log").size < 300 and links() == (20, 20)
+}
+
+test "work that fails leaves nothing behind" {
+  var store = two_pages()
+  expect store.commit((edit pager) => {
+    pager.change(1, :link(5))
+    pager.change(3, :link(5))
+  }) fails Damaged { .. }
+
+  _ = take store
+  expect links() == (0, 0)
+}
+
+test "a torn page is mended from its image, and reported if there's none" {
+  var store = two_pages()
+  store.commit((edit pager) => pager.change(1, :link(5)))
+  _ = take store
+  io.open_to_write("db/pages").write_at(4096 + 2048, [9; 2048])
+  expect links() == (5, 0)
+  io.open_to_write("db/pages").write_at(8192 + 2048, [9; 2048])
+  expect complaint() == "page 2 is corrupt"
+}
+
+test "a page from an older or a newer generation than its records is refused" {
+  _ = two_pages()
+  oldest = io.read("db/pages")
+  advance(1)
+  var store = open("db")
+  set_links(edit store, 2)
+  _ = take store
+  (log, pages) = (io.read("db/log"), io.read("db/pages"))
+  advance(3)
+  newest = io.read("db/pages")
+
+  io.save("db/log", log)
+  io.save("db/pages", pages)
+  expect links() == (2, 2)
+  io.open_to_write("db/pages").write_at(8192, each(oldest, newest)[8192..])
+  expect complaint() == "page 2 is at a generation that the log doesn't fit"
+}
+
+test "a store that has lost a file is refused, and isn't started afresh" {
+  _ = two_pages()
+  io.remove(if each(true, false) { "db/log" } else { "db/pages" })
+  expect complaint().contains("missing")
+  expect open("db") fails Damaged { .. }
+}
+
+test "a power cut at any write keeps every finished commit, and no half of one" {
+  _ = two_pages()
+  Disk.garbles_torn_writes = each(false, true)
+  Disk.power_loss_after = each(0..30)
+  var finished: PageNumber = 0
+  {
+    var store = open("db")
+    for link in 1..=2 {
+      set_links(edit store, u32(link))
+      finished = u32(link)
+      store.checkpoint()
+    }
+  } catch io.Error(_) {}
+
+  Disk.restart(each(0..10))
+  (first, second) = links()
+  expect first == second and finished <= first <= finished + 1
+}
