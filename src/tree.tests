@@ -1,0 +1,66 @@
+import random
+import system { FakeDisk }
+import ./store
+
+with Fs, Disk, FileInfo, FileControl = FakeDisk.new()
+
+type Entries = List<(List<u8>, List<u8>)>
+type Model = Map<List<u8>, List<u8>>
+
+// Long keys make a tree of several levels out of a few dozen entries.
+fn key_for(id: Int) -> List<u8> {
+  if id == 0 { return [] }
+  "{id * 37 % 101}.{id}".pad_end([0, 40, 700, max_key_size][id % 4], '-').into_bytes()
+}
+
+fn entries(pager: Pager) -> Entries {
+  var found: Entries = []
+  scan(pager, (key, value) => found.push((key.list(), value.list())))
+  found
+}
+
+fn expect_same(pager: Pager, model: Model) {
+  expect entries(pager) == model.keys().sorted().map(key => (key, model[key]))
+  for key, value in model { expect get(pager, key) == value }
+}
+
+fn depth(pager: Pager) -> Int { Int(node.header(pager.read(root)).level) + 1 }
+
+test "an empty store has no keys" {
+  opened = store.open("db")
+  expect get(opened.pager, "a") is none and entries(opened.pager).is_empty()
+}
+
+test "the tree agrees with a map, before and after recovery" (seed: u32) {
+  var opened = store.open("db", log_limit: 100_000), model: Model = Map(), rng = random.new(seed)
+  for _ in 0..12 {
+    opened.commit(
+      (edit pager) => for _ in 0..10 {
+        key = key_for(rng.below(80))
+        value = rng.bytes([0, 8, 8, 300, 1004, 1005, 5000][rng.below(7)])
+        put(edit pager, key, value)
+        model[key] = value
+      }
+    )
+  }
+
+  expect_same(opened.pager, model)
+  expect depth(opened.pager) >= 2 and get(opened.pager, "absent") is none
+  _ = take opened
+  expect_same(store.snapshot("db").pager, model)
+}
+
+test "keys may come in rising or falling order" {
+  var opened = store.open("db"), model: Model = Map()
+  is_rising = each(true, false)
+  opened.commit(
+    (edit pager) => for i in 0..60 {
+      key = (if is_rising { i } else { 60 - i }).zero_pad(max_key_size).into_bytes()
+      put(edit pager, key, "value")
+      model[key] = "value".bytes
+    }
+  )
+
+  expect_same(opened.pager, model)
+  expect depth(opened.pager) >= 4
+}
