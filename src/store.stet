@@ -29,20 +29,25 @@ pub type Store {
 }
 
 pub fn snapshot(folder: Path) -> Snapshot {
-  lock = io.lock("{folder}/", shared: true) catch io.Error { reason: :missing, .. } {
-    fail NoStore {}
-  }
-
+  lock = lock_folder(folder, shared: true)
   log = log_format.parse(read_log(folder) else fail NoStore {})
   pager = Pager.recover(PageFile.open("{folder}/pages"), log)
   Snapshot { lock, log, pager }
 }
 
-// Creates the store if there's none. It takes a checkpoint whenever its log reaches `log_limit`.
+// The store takes a checkpoint whenever its log reaches `log_limit`.
 pub fn open(folder: Path, log_limit: Size = default_log_limit) -> Store {
+  lock = lock_folder(folder, shared: false)
+  resume(lock, folder, read_log(folder) else fail NoStore {}, log_limit)
+}
+
+pub fn open_or_create(folder: Path, log_limit: Size = default_log_limit) -> Store {
   io.make_folders(folder)
-  lock = io.lock("{folder}/")
-  saved = read_log(folder) else first_header().encode()
+  lock = lock_folder(folder, shared: false)
+  resume(lock, folder, read_log(folder) else first_header().encode(), log_limit)
+}
+
+fn resume(take lock: io.Lock, folder: Path, saved: [u8], log_limit: Size) -> Store {
   contents = log_format.parse(saved)
   pager = Pager.recover(PageFile.open("{folder}/pages"), contents)
 
@@ -82,6 +87,10 @@ pub fn Store.checkpoint(edit self) {
   @header = LogHeader { ..@header, number: @header.number + 1, page_count: @pager.page_count }
   @log = start_log(@folder, @header.encode())
   @has_failed = false
+}
+
+fn lock_folder(folder: Path, shared: Bool) -> io.Lock {
+  io.lock("{folder}/", shared: shared) catch io.Error { reason: :missing, .. } { fail NoStore {} }
 }
 
 fn first_header() -> LogHeader {

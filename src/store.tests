@@ -6,7 +6,7 @@ with Fs, Disk, FileInfo, FileControl = FakeDisk.new()
 
 // Two pages whose links are 0, which a checkpoint has written.
 fn two_pages() -> Store {
-  var store = open("db")
+  var store = open_or_create("db")
   store.commit(
     (edit pager) => for _ in 0..2 {
       _ = pager.add_page(:format(Header { kind: :leaf }, [Cell { key: "k", value: "v" }]))
@@ -118,7 +118,7 @@ test "a store that has lost a file is refused, and isn't started afresh" {
   _ = two_pages()
   io.remove(if each(true, false) { "db/log" } else { "db/pages" })
   expect complaint().contains("missing")
-  expect open("db") fails Damaged { .. }
+  expect open_or_create("db") fails Damaged { .. }
 }
 
 test "a power cut at any write keeps every finished commit, and no half of one" {

@@ -27,12 +27,14 @@ fn expect_same(pager: Pager, model: Model) {
 fn depth(pager: Pager) -> Int { Int(node.header(pager.read(root)).level) + 1 }
 
 test "an empty store has no keys" {
-  opened = store.open("db")
+  opened = store.open_or_create("db")
   expect get(opened.pager, "a") is none and entries(opened.pager).is_empty()
 }
 
 test "the tree agrees with a map, before and after recovery" (seed: u32) {
-  var opened = store.open("db", log_limit: 100_000), model: Model = Map(), rng = random.new(seed)
+  var opened = store.open_or_create("db", log_limit: 100_000)
+  var model: Model = Map()
+  var rng = random.new(seed)
   for _ in 0..12 {
     opened.commit(
       (edit pager) => for _ in 0..10 {
@@ -51,7 +53,7 @@ test "the tree agrees with a map, before and after recovery" (seed: u32) {
 }
 
 test "keys may come in rising or falling order" {
-  var opened = store.open("db"), model: Model = Map()
+  var opened = store.open_or_create("db"), model: Model = Map()
   is_rising = each(true, false)
   opened.commit(
     (edit pager) => for i in 0..60 {

@@ -6,7 +6,7 @@ import ./store as stores
 with Fs, Disk, FileInfo, FileControl = FakeDisk.new()
 
 fn with_pager<E>(work: fn(edit Pager) fails E) {
-  var opened = stores.open("db")
+  var opened = stores.open_or_create("db")
   opened.commit((edit pager) => {
     space.start(edit pager)
     work(edit pager)
