@@ -14,6 +14,7 @@ import ./tree
 type Command =
   | put(store: cli.File, key: Key, value: Text)  // set a key, creating the store if need be
   | get(store: cli.File, key: Text)              // print a key's value
+  | delete(store: cli.File, key: Text)           // remove a key, if it's there
   | scan(store: cli.File)                        // print every key and value, in order
   | checkpoint(store: cli.File)                  // move the log's changes into the page file
 
@@ -32,6 +33,10 @@ fn run(command: Command) {
     :get(folder, key) => {
       value = tree.get(store.snapshot(folder.path()).pager, key) else fail NoSuchKey {}
       io.write_stdout(value + ['\n'])
+    }
+    :delete(folder, key) => {
+      var opened = store.open(folder.path())
+      opened.commit((edit pager) => _ = tree.delete(edit pager, key))
     }
     :scan(folder) => {
       found = store.snapshot(folder.path())

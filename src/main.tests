@@ -32,6 +32,13 @@ test "keys are put, replaced, read and listed" with scenarios {
   })
 }
 
+test "a deleted key is gone, and deleting it again does nothing" with scenarios {
+  with_store(() => {
+    expect succeed("delete db a") == "" and succeed("delete db a") == ""
+    expect succeed("scan db") == "b\t2\n"
+  })
+}
+
 test "a key may have 1,000 bytes, and no more" with scenarios {
   with_tool(() => {
     key = "k".repeat(1000)
@@ -43,7 +50,7 @@ test "a key may have 1,000 bytes, and no more" with scenarios {
 
 test "only put creates a store" with scenarios {
   with_tool(() => {
-    command = each("get db a", "scan db", "checkpoint db")
+    command = each("get db a", "delete db a", "scan db", "checkpoint db")
     expect run_command(command) == failure(2, "there's no store in that folder")
   })
 }
@@ -61,6 +68,7 @@ test "someone else's file named log is left alone" with scenarios {
 table StoreCommand | arguments: Str {
   put              | "put db a 3"
   put_long         | "put db b {long_value}"
+  delete           | "delete db a"
   checkpoint       | "checkpoint db"
   scan             | "scan db"
 }
@@ -75,6 +83,6 @@ test "two commands at once act as if one ran after the other" (
 }
 
 test "whatever fails, a command happens wholly or not at all" with scenarios {
-  command = each(StoreCommand.put, :put_long, :checkpoint)
+  command = each(StoreCommand.put, :put_long, :delete, :checkpoint)
   with_store(() => check_all_or_nothing(command.arguments, reads: ["scan db"]))
 }

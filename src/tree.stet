@@ -14,6 +14,9 @@ pub const root: PageNumber = 2
 // With cells of up to a quarter of a node, either half of a split has room for one more.
 const max_footprint = node.capacity / 4
 
+// A node that uses less than this is worth merging. One that has just been split uses more.
+const sparse_bytes = node.capacity / 4
+
 pub const max_key_size = 1000
 
 // A node on the way from the root to a key, and the slot in it that leads on or is the key's.
@@ -63,6 +66,17 @@ pub fn put(edit pager: Pager, key: [u8], value: [u8]) {
   }
 
   insert(edit pager, place.branches, place.leaf, Cell { key, value: stored })
+}
+
+// Returns whether the key was there.
+pub fn delete(edit pager: Pager, key: [u8]) -> Bool {
+  if pager.page_count == 0 { return false }
+  place = locate(pager, key)
+  values.release(edit pager, place.stored else return false)
+  pager.change(place.leaf.number, :remove(place.leaf.slot))
+  for step in reverse place.branches { merge_if_sparse(edit pager, step) }
+  shorten_root(edit pager)
+  true
 }
 
 fn locate(pager: Pager, key: [u8]) -> Place {
@@ -143,6 +157,35 @@ fn deepen_root(edit pager: Pager) -> PageNumber {
     Cell { key: [], value: child.le_bytes() },
   ]))
   child
+}
+
+// Merges the child at `step` with a neighbor, if it's nearly empty and the two fit in one node.
+fn merge_if_sparse(edit pager: Pager, step: Step) {
+  parent = pager.read(step.number)
+  used = node.used_bytes(read_child(pager, parent, step.slot))
+  if used >= sparse_bytes { return }
+
+  for neighbor in [step.slot - 1, step.slot + 1] {
+    if 0 <= neighbor < node.count(parent)
+        and used + node.used_bytes(read_child(pager, parent, neighbor)) <= node.capacity {
+      upper_slot = max(step.slot, neighbor)
+      upper = read_child(pager, parent, upper_slot)
+      pager.change(child_number(parent, upper_slot - 1), :append(node.cells(upper)))
+      pager.change(step.number, :remove(upper_slot))
+      return space.release(edit pager, child_number(parent, upper_slot))
+    }
+  }
+}
+
+// While the root has only one child, it takes that child's place.
+fn shorten_root(edit pager: Pager) {
+  loop {
+    page = pager.read(root)
+    if node.header(page).level == 0 or node.count(page) > 1 { return }
+    child = read_child(pager, page, 0)
+    pager.change(root, :format(node.header(child), node.cells(child)))
+    space.release(edit pager, child_number(page, 0))
+  }
 }
 
 pub fn header_at(level: u8) -> Header {

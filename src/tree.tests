@@ -66,3 +66,26 @@ test "keys may come in rising or falling order" {
   expect_same(opened.pager, model)
   expect depth(opened.pager) >= 4
 }
+
+test "the tree agrees with a map as it grows, and shrinks to nothing" (seed: u32) {
+  var opened = store.open_or_create("db"), model: Model = Map(), rng = random.new(seed)
+  for delete_percent in [10, 50, 90] {
+    opened.commit(
+      (edit pager) => for _ in 0..100 {
+        key = key_for(rng.below(80))
+        if rng.below(100) < delete_percent {
+          expect delete(edit pager, key) == (model.swap_remove(key) is not none)
+        } else {
+          value = rng.bytes([0, 8, 300, 5000][rng.below(4)])
+          put(edit pager, key, value)
+          model[key] = value
+        }
+      }
+    )
+
+    expect_same(opened.pager, model)
+  }
+
+  opened.commit((edit pager) => for key, _ in model { expect delete(edit pager, key) })
+  expect entries(opened.pager).is_empty() and depth(opened.pager) == 1
+}
