@@ -3,6 +3,7 @@
 import cli
 import io
 import system
+import ./audit
 import ./page { Damaged, Malformed }
 import ./pager { OutOfPages }
 import ./report
@@ -13,10 +14,11 @@ import ./tree
 // committed.
 type Command =
   | put(store: cli.File, key: Key, value: Text)  // set a key, creating the store if need be
-  | get(store: cli.File, key: Text)              // print a key's value
-  | delete(store: cli.File, key: Text)           // remove a key, if it's there
-  | scan(store: cli.File)                        // print every key and value, in order
-  | checkpoint(store: cli.File)                  // move the log's changes into the page file
+  | get(store: cli.File, key: Text)  // print a key's value
+  | delete(store: cli.File, key: Text)  // remove a key, if it's there
+  | scan(store: cli.File)  // print every key and value, in order
+  | checkpoint(store: cli.File)  // move the log's changes into the page file
+  | check(store: cli.File)  // recover the store in memory, and verify every page
 
 Command is cli.Cli
 
@@ -46,6 +48,7 @@ fn run(command: Command) {
       var opened = store.open(folder.path())
       opened.checkpoint()
     }
+    :check(folder) => io.write_stdout(report.census(audit.run(store.snapshot(folder.path()).pager)))
   }
 }
 

@@ -55,6 +55,16 @@ test "only put creates a store" with scenarios {
   })
 }
 
+test "check counts a sound store, and reports a corrupt page" with scenarios {
+  with_store(() => {
+    expect succeed("check db") == "sound: 2 keys, 1 level, 2 pages (0 free)\n"
+    var pages = read_file_bytes("db/pages") else panic("there's no page file")
+    pages[5000] ^= 1
+    write_file("db/pages", pages)
+    expect run_command("check db") == failure(3, "the store is damaged: page 1 is corrupt")
+  })
+}
+
 test "someone else's file named log is left alone" with scenarios {
   with_tool(() => {
     write_file("db/log", "Dear diary")

@@ -1,5 +1,14 @@
 // What the commands print.
 
+import ./audit { Census }
+
+pub fn census(found: Census) -> Text {
+  keys = found.keys.with_noun("key")
+  levels = found.levels.with_noun("level")
+  pages = found.pages.with_noun("page")
+  "sound: {keys}, {levels}, {pages} ({found.free_pages.with_commas()} free)\n"
+}
+
 // One line of a scan. Backslashes, control characters and bytes that aren't UTF-8 are escaped, so
 // that a line is always one entry.
 pub fn entry(key: [u8], value: [u8]) -> Text { "{escaped(key)}\t{escaped(value)}\n" }

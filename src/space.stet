@@ -28,6 +28,11 @@ pub fn release(edit pager: Pager, number: PageNumber) {
   pager.change(free_list_page, :link(number))
 }
 
+pub fn each_free_page<E>(pager: Pager, visit: fn(PageNumber) fails E) {
+  first = link_of(pager, free_list_page, :free_list)
+  each_in_chain(pager, first, :free, (number, _) => visit(number))
+}
+
 // Visits the pages that are linked from `first` on, which all have to be of this kind.
 pub fn each_in_chain<E>(
   pager: Pager,

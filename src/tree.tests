@@ -1,5 +1,6 @@
 import random
 import system { FakeDisk }
+import ./audit
 import ./store
 
 with Fs, Disk, FileInfo, FileControl = FakeDisk.new()
@@ -22,6 +23,7 @@ fn entries(pager: Pager) -> Entries {
 fn expect_same(pager: Pager, model: Model) {
   expect entries(pager) == model.keys().sorted().map(key => (key, model[key]))
   for key, value in model { expect get(pager, key) == value }
+  expect audit.run(pager).keys == model.size
 }
 
 fn depth(pager: Pager) -> Int { Int(node.header(pager.read(root)).level) + 1 }
