@@ -89,7 +89,7 @@ pub fn gap_bytes(page: Page) -> Size {
   span.end - span.start
 }
 
-pub fn slot_offset(slot: Int) -> Size {
+fn slot_offset(slot: Int) -> Size {
   require 0 <= slot <= max_cells
 
   header_size + slot * slot_size
@@ -167,8 +167,13 @@ pub fn remove_slot(edit page: Page, slot: Int) {
   at = slot_offset(slot)
   last = slot_offset(total - 1)
   page.copy_items(at + slot_size, at, last - at)
-  page.store_le16(last, 0)
+  clear_slot(edit page, total - 1)
   page.store_le16(count_at, u16(total - 1))
+}
+
+pub fn clear_slot(edit page: Page, slot: Int) {
+  if not (0 <= slot < max_cells) { fail Malformed {} }
+  page.store_le16(slot_offset(slot), 0)
 }
 
 // Replaces a cell's value with another of the same size.

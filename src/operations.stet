@@ -7,6 +7,7 @@ must not panic
 
 import cursor { Cursor }
 import leb128
+import ./faults
 import ./node { Cell, Header }
 import ./page { Malformed, Page, PageNumber }
 
@@ -31,6 +32,9 @@ pub table OperationKind | code: u8 {
   append                | 6
   link                  | 7
 }
+
+// Added to an operation's code, this asks for the faulty version of its replay.
+const faulty_bit: u8 = 0x80
 
 pub fn Operation.kind(self) -> OperationKind {
   match self {
@@ -62,8 +66,8 @@ pub fn Operation.perform(self, edit page: Page) {
 }
 
 // Appends the operation's record.
-pub fn describe(operation: Operation, edit out: List<u8>) {
-  out.push(operation.kind().code)
+pub fn describe(operation: Operation, edit out: List<u8>, is_faulty: Bool = false) {
+  out.push(operation.kind().code | if is_faulty { faulty_bit } else { 0 })
   match operation {
     :format(head, cells) => {
       out.extend([u8(Int(head.kind)), head.level])
@@ -89,10 +93,15 @@ pub fn describe(operation: Operation, edit out: List<u8>) {
 pub fn replay(record: [u8], edit page: Page) {
   var input = cursor.new(record)
   code = input.u8()
-  kind = OperationKind.all.first_where(known => known.code == code) else fail Malformed {}
+  kind = OperationKind.all.first_where(known => known.code == code & ~faulty_bit)
+    else fail Malformed {}
   operation = read_arguments(kind, edit input)
   if not input.is_at_end() { fail Malformed {} }
-  operation.perform(edit page)
+  if code & faulty_bit == 0 {
+    operation.perform(edit page)
+  } else {
+    faults.replay(operation, edit page)
+  }
 }
 
 fn read_arguments(kind: OperationKind, edit input: Cursor) -> Operation {

@@ -3,12 +3,17 @@
 
 import ./log_format { LogContents, LogHeader }
 import ./logger { Commit, Generation, Logger, Record, Version }
-import ./operations { Operation }
+import ./operations { Operation, OperationKind }
 import ./page { Damaged, Page, PageNumber, blank_page }
 import ./page_file { PageFile }
 
 // Pages are numbered from 1 to `page_count`.
-pub type Pager { file: PageFile, pub readonly logger: Logger, pub readonly page_count: PageNumber }
+pub type Pager {
+  file: PageFile,
+  pub readonly logger: Logger,
+  pub readonly page_count: PageNumber,
+  pub faulty: List<OperationKind> = [],  // The operations whose records ask for a faulty replay.
+}
 
 // A page on disk has to be at a generation from the one that its first record was made for to the
 // one that its last record makes. It's past the first only if a checkpoint was cut short.
@@ -76,7 +81,7 @@ pub data OutOfPages {}
 fn Pager.perform(edit self, number: PageNumber, before: Version, operation: Operation) {
   var after = before.page, record = List<u8>()
   operation.perform(edit after)
-  operations.describe(operation, edit record)
+  operations.describe(operation, edit record, is_faulty: @faulty.has(operation.kind()))
   _ = @logger.log(number, before, after, record)
 }
 

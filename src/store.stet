@@ -3,6 +3,7 @@
 
 import io
 import ./log_format { LogContents, LogHeader }
+import ./operations { OperationKind }
 import ./page { Damaged }
 import ./page_file { PageFile }
 import ./pager { Pager }
@@ -56,6 +57,8 @@ fn resume(take lock: io.Lock, folder: Path, saved: [u8], log_limit: Size) -> Sto
   log = start_log(folder, saved[..contents.end])
   Store { lock, folder, header: contents.header, log, log_limit, pager }
 }
+
+pub fn Store.plant_faults(edit self, kinds: [OperationKind]) { @pager.faulty = copy kinds }
 
 // Makes all of the changes that `work` makes, or none. They're durable when this returns.
 pub fn Store.commit<E>(edit self, work: fn(edit Pager) fails E) {

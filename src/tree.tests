@@ -1,6 +1,7 @@
 import random
 import system { FakeDisk }
 import ./audit
+import ./operations { OperationKind }
 import ./store
 
 with Fs, Disk, FileInfo, FileControl = FakeDisk.new()
@@ -69,8 +70,12 @@ test "keys may come in rising or falling order" {
   expect depth(opened.pager) >= 4
 }
 
-test "the tree agrees with a map as it grows, and shrinks to nothing" (seed: u32) {
+test "whatever is faulty, the tree agrees with a map as it grows, and shrinks to nothing" (
+  seed: u32,
+  faulty: List<OperationKind>,
+) {
   var opened = store.open_or_create("db"), model: Model = Map(), rng = random.new(seed)
+  opened.plant_faults(faulty)
   for delete_percent in [10, 50, 90] {
     opened.commit(
       (edit pager) => for _ in 0..100 {
@@ -90,4 +95,8 @@ test "the tree agrees with a map as it grows, and shrinks to nothing" (seed: u32
 
   opened.commit((edit pager) => for key, _ in model { expect delete(edit pager, key) })
   expect entries(opened.pager).is_empty() and depth(opened.pager) == 1
+
+  written = copy opened.pager.logger.changed
+  _ = take opened
+  expect store.snapshot("db").pager.logger.changed == written
 }
