@@ -8,6 +8,7 @@ import ./page { Damaged, Malformed }
 import ./pager { OutOfPages }
 import ./report
 import ./store { NoStore }
+import ./tally { Tally }
 import ./tree
 
 // A key-value store whose log records are replayed, and compared with the page, before they're
@@ -31,6 +32,7 @@ fn run(command: Command) {
     :put(folder, key, value) => {
       var opened = store.open_or_create(folder.path())
       opened.commit((edit pager) => tree.put(edit pager, key, value))
+      warn_of_mismatches(opened.pager.tally)
     }
     :get(folder, key) => {
       value = tree.get(store.snapshot(folder.path()).pager, key) else fail NoSuchKey {}
@@ -39,6 +41,7 @@ fn run(command: Command) {
     :delete(folder, key) => {
       var opened = store.open(folder.path())
       opened.commit((edit pager) => _ = tree.delete(edit pager, key))
+      warn_of_mismatches(opened.pager.tally)
     }
     :scan(folder) => {
       found = store.snapshot(folder.path())
@@ -49,6 +52,13 @@ fn run(command: Command) {
       opened.checkpoint()
     }
     :check(folder) => io.write_stdout(report.census(audit.run(store.snapshot(folder.path()).pager)))
+  }
+}
+
+// The change is safely logged in another way, but someone should mend the replay.
+fn warn_of_mismatches(tally: Tally) {
+  if tally.unplanned_mismatches > 0 {
+    io.print_error("selflog: warning: a record didn't replay correctly, so another was logged")
   }
 }
 

@@ -6,12 +6,14 @@ import ./logger { Commit, Generation, Logger, Record, Version }
 import ./operations { Operation, OperationKind }
 import ./page { Damaged, Page, PageNumber, blank_page }
 import ./page_file { PageFile }
+import ./tally { Outcome, Tally }
 
 // Pages are numbered from 1 to `page_count`.
 pub type Pager {
   file: PageFile,
   pub readonly logger: Logger,
   pub readonly page_count: PageNumber,
+  pub readonly tally: Tally = Tally {},
   pub faulty: List<OperationKind> = [],  // The operations whose records ask for a faulty replay.
 }
 
@@ -79,10 +81,16 @@ pub fn Pager.add_page(edit self, operation: Operation) -> PageNumber {
 pub data OutOfPages {}
 
 fn Pager.perform(edit self, number: PageNumber, before: Version, operation: Operation) {
-  var after = before.page, record = List<u8>()
+  kind = operation.kind()
+  is_faulty = @faulty.has(kind)
+  needed_image = not @logger.changed.has(number)
+  var after = before.page, operation_record = List<u8>()
   operation.perform(edit after)
-  operations.describe(operation, edit record, is_faulty: @faulty.has(operation.kind()))
-  _ = @logger.log(number, before, after, record)
+  operations.describe(operation, edit operation_record, is_faulty)
+
+  trials = @logger.log(number, before, after, operation_record)
+  record = @logger.pending.last() else panic("the logger made no record")
+  @tally.add(Outcome { kind, is_faulty, needed_image, record, trials })
 }
 
 pub fn Pager.take_commit(edit self) -> Commit { @logger.take_commit() }

@@ -96,6 +96,8 @@ test "whatever is faulty, the tree agrees with a map as it grows, and shrinks to
   opened.commit((edit pager) => for key, _ in model { expect delete(edit pager, key) })
   expect entries(opened.pager).is_empty() and depth(opened.pager) == 1
 
+  expect opened.pager.tally.unplanned_mismatches == 0
+
   written = copy opened.pager.logger.changed
   _ = take opened
   expect store.snapshot("db").pager.logger.changed == written
