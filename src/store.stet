@@ -12,6 +12,7 @@ import ./pager { Pager }
 pub const default_log_limit = 8 << 20
 
 pub data NoStore {}
+pub data StoreExists {}
 
 // A store that's open for reading. Writers wait until it's dropped.
 pub type Snapshot { lock: io.Lock, pub readonly log: LogContents, pub readonly pager: Pager }
@@ -42,6 +43,13 @@ pub fn open(folder: Path, log_limit: Size = default_log_limit) -> Store {
   resume(lock, folder, read_log(folder) else fail NoStore {}, log_limit)
 }
 
+pub fn create(folder: Path, log_limit: Size = default_log_limit) -> Store {
+  io.make_folders(folder)
+  lock = lock_folder(folder, shared: false)
+  if read_log(folder) is not none { fail StoreExists {} }
+  resume(lock, folder, first_header().encode(), log_limit)
+}
+
 pub fn open_or_create(folder: Path, log_limit: Size = default_log_limit) -> Store {
   io.make_folders(folder)
   lock = lock_folder(folder, shared: false)
@@ -60,12 +68,22 @@ fn resume(take lock: io.Lock, folder: Path, saved: [u8], log_limit: Size) -> Sto
 
 pub fn Store.plant_faults(edit self, kinds: [OperationKind]) { @pager.faulty = copy kinds }
 
+pub fn Store.log_size(self) -> Size { @log.size }
+
+pub fn Store.is_log_full(self) -> Bool { @log.size > log_format.header_size and @log.size >= @log_limit }
+
+// Returns the pages that recovery would find in the files now.
+pub fn Store.recover_again(self) -> Pager {
+  log = log_format.parse(io.read("{@folder}/log"))
+  Pager.recover(PageFile.open("{@folder}/pages"), log)
+}
+
 // Makes all of the changes that `work` makes, or none. They're durable when this returns.
 pub fn Store.commit<E>(edit self, work: fn(edit Pager) fails E) {
   require not @has_failed
 
   // This comes first, so that its failure isn't reported for a commit that was made.
-  if @log.size >= @log_limit { @checkpoint() }
+  if @is_log_full() { @checkpoint() }
 
   @has_failed = true
   work(edit @pager)
