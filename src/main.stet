@@ -7,9 +7,10 @@ import ./audit
 import ./page { Damaged, Malformed }
 import ./pager { OutOfPages }
 import ./report
-import ./store { NoStore }
+import ./store { NoStore, StoreExists }
 import ./tally { Tally }
 import ./tree
+import ./workload { Broken, Plan }
 
 // A key-value store whose log records are replayed, and compared with the page, before they're
 // committed.
@@ -20,6 +21,7 @@ type Command =
   | scan(store: cli.File)  // print every key and value, in order
   | checkpoint(store: cli.File)  // move the log's changes into the page file
   | check(store: cli.File)  // recover the store in memory, and verify every page
+  | workload(store: cli.File, Plan)  // fill a new store, and report mismatches and log sizes
 
 Command is cli.Cli
 
@@ -52,6 +54,11 @@ fn run(command: Command) {
       opened.checkpoint()
     }
     :check(folder) => io.write_stdout(report.census(audit.run(store.snapshot(folder.path()).pager)))
+    :workload(folder, plan) => {
+      findings = workload.run(folder.path(), plan)
+      io.write_stdout(report.findings(plan, findings))
+      if findings.tally.unplanned_mismatches > 0 { fail Broken.unplanned_mismatch }
+    }
   }
 }
 
@@ -72,10 +79,12 @@ fn main() -> u8 {
     return match failure {
       NoSuchKey(_) => complain(1, "no such key")
       NoStore(_) => complain(2, "there's no store in that folder")
+      StoreExists(_) => complain(2, "a workload needs a new store, and that folder has one already")
       OutOfPages(_) => complain(2, "the store has used all of its page numbers")
       io.Error(error) => complain(2, "{error}")
       Damaged(damage) => complain(3, "the store is damaged: {damage.reason}")
       Malformed(_) => complain(3, "the store is damaged: a page doesn't follow its layout")
+      Broken(broken) => complain(4, broken.message)
     }
   }
 

@@ -1,6 +1,7 @@
 // These tests run the real main on a simulated machine.
 import server/scenarios {
-  CommandResult, check_all_or_nothing, check_concurrent, read_file_bytes, run_command, write_file,
+  CommandResult, check_all_or_nothing, check_concurrent, power_loss, read_file_bytes, run_command,
+  write_file,
 }
 
 fn with_tool(scene: fn()) { scenarios.run(main, autostart: false, scene) }
@@ -95,4 +96,44 @@ test "two commands at once act as if one ran after the other" (
 test "whatever fails, a command happens wholly or not at all" with scenarios {
   command = each(StoreCommand.put, :put_long, :delete, :checkpoint)
   with_store(() => check_all_or_nothing(command.arguments, reads: ["scan db"]))
+}
+
+test "a workload reports its mismatches and sizes" with scenarios {
+  with_tool(() => {
+    report = succeed("workload db --operations 900 --keys 200 --fault remove --fault append")
+    expect report == expected_report
+    expect run_command("workload db")
+      == failure(2, "a workload needs a new store, and that folder has one already")
+  })
+}
+
+const expected_report: Str = embed "golden/workload.txt"
+
+test "a workload's options are checked" with scenarios {
+  with_tool(() => {
+    option = each("--operations 0", "--keys 0", "--batch 0", "--log-limit=-1", "--fault typo")
+    expect run_command("workload db {option}").exit_code == 2
+  })
+}
+
+test "whatever fails during a faulty workload, the store is as some commit left it" with scenarios {
+  with_tool(() => {
+    options = "--pattern update --keys 20 --batch 10 --log-limit 1 --all-faults"
+    var states: List<Text> = [""]
+    for operations in [10, 20, 30] {
+      _ = succeed("workload model{operations} --operations {operations} {options}")
+      states.push(succeed("scan model{operations}"))
+    }
+
+    outcome = simulate(() => run_command("workload db --operations 30 {options}"))
+    state = run_command("scan db").stdout
+    expect if outcome.exit_code == 0 { state == states[3] } else { states.has(state) }
+
+    // What recovery found can be built on, and then lasts.
+    _ = succeed("put db z 1")
+    if each(false, true) { _ = succeed("checkpoint db") }
+    power_loss()
+    expect succeed("scan db") == "{state}z\t1\n"
+    _ = succeed("check db")
+  })
 }

@@ -1,6 +1,77 @@
 // What the commands print.
 
+import unicode
 import ./audit { Census }
+import ./candidates { Method }
+import ./faults
+import ./operations { OperationKind }
+import ./tally { Amount, Mismatch, Tally }
+import ./workload { Findings, Plan }
+
+pub fn findings(plan: Plan, found: Findings) -> Text {
+  operations = plan.operations.with_noun("{plan.pattern.name} operation")
+  commits = found.commits.with_noun("commit")
+  changes = found.tally.changes().with_noun("page change")
+  sections: List<Text> = [
+    "{operations} in {commits} made {changes} and {found.checkpoints.with_noun("checkpoint")}\n",
+    sizes(found),
+    mismatches(found.tally, plan.faulty()),
+    "recovery reproduced every page from every log\n{census(found.census)}",
+  ]
+
+  sections.join("\n")
+}
+
+fn sizes(found: Findings) -> Text {
+  tally = found.tally
+  var rows: List<List<Text>> = [
+    ["description", "matched", "logged", "bytes", "bytes if used alone"],
+  ]
+  for method in Method.all {
+    totals = tally.by_method[Int(method)]
+    amounts = [totals.matched, totals.logged.records, totals.logged.bytes, totals.bytes_alone]
+    rows.push([copy method.name] + amounts.map(amount => amount.with_commas()))
+  }
+
+  chosen = Amount {
+    records: tally.by_method.sum(totals => totals.logged.records),
+    bytes: tally.by_method.sum(totals => totals.logged.bytes),
+  }
+
+  framing = found.log_bytes - chosen.bytes - tally.required_images.bytes
+  rows.push(amount_row("all four", chosen))
+  rows.push(amount_row("required images", tally.required_images))
+  rows.push(["headers, checksums", "", "", framing.with_commas()])
+  rows.push(amount_row("whole log", Amount { records: tally.changes(), bytes: found.log_bytes }))
+  unicode.format_table(rows, [:left, :right, :right, :right, :right])
+}
+
+fn amount_row(title: Str, amount: Amount) -> List<Text> {
+  [title, "", amount.records.with_commas(), amount.bytes.with_commas()]
+}
+
+fn mismatches(tally: Tally, faulty: [OperationKind]) -> Text {
+  var rows: List<List<Text>> = [
+    ["operation", "changes", "mismatches", "first mismatch", "planted fault"],
+  ]
+  for kind in OperationKind.all {
+    totals = tally.by_operation[Int(kind)]
+    rows.push([
+      kind.name,
+      totals.changes.with_commas(),
+      totals.mismatches.with_commas(),
+      if totals.first_mismatch is some(first) { mismatch(first) } else { "-" },
+      if faulty.has(kind) { faults.mistake(kind) } else { "-" },
+    ])
+  }
+
+  unicode.format_table(rows, [:left, :right, :right, :left, :left])
+}
+
+fn mismatch(found: Mismatch) -> Text {
+  place = "page {found.number}, generation {found.generation}"
+  if found.verdict is :differs(at) { "{place}, byte {at}" } else { "{place}, replay failed" }
+}
 
 pub fn census(found: Census) -> Text {
   keys = found.keys.with_noun("key")

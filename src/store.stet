@@ -34,6 +34,10 @@ pub fn snapshot(folder: Path) -> Snapshot {
   lock = lock_folder(folder, shared: true)
   log = log_format.parse(read_log(folder) else fail NoStore {})
   pager = Pager.recover(PageFile.open("{folder}/pages"), log)
+
+  // A writer may have been killed just before its sync, and a power cut mustn't take back what a
+  // reader has seen. A disk that can't be written has nothing to sync.
+  io.sync("{folder}/log") catch io.Error { reason: :read_only | :unsupported, .. } {}
   Snapshot { lock, log, pager }
 }
 
@@ -70,7 +74,9 @@ pub fn Store.plant_faults(edit self, kinds: [OperationKind]) { @pager.faulty = c
 
 pub fn Store.log_size(self) -> Size { @log.size }
 
-pub fn Store.is_log_full(self) -> Bool { @log.size > log_format.header_size and @log.size >= @log_limit }
+pub fn Store.is_log_full(self) -> Bool {
+  @log.size > log_format.header_size and @log.size >= @log_limit
+}
 
 // Returns the pages that recovery would find in the files now.
 pub fn Store.recover_again(self) -> Pager {

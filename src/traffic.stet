@@ -5,9 +5,9 @@ import random { Rng }
 
 pub type Pattern =
   | sequential  // put new keys, in rising order
-  | random  // put keys in no order
-  | update  // change a few bytes of long rows
-  | mixed  // put, update and delete, so that the tree grows and shrinks by turns
+  | random      // put keys in no order
+  | update      // change a few bytes of long rows
+  | mixed       // put, update and delete, so that the tree grows and shrinks by turns
 
 pub Pattern is cli.Cli
 
@@ -79,6 +79,7 @@ fn requests(pattern: Pattern, seed: Int) -> List<Request> {
 
 test "a seed repeats its requests, and only the mixed pattern deletes" {
   pattern = each(Pattern.all)
-  expect requests(pattern, 1) == requests(pattern, 1) and requests(pattern, 1) != requests(pattern, 2)
+  expect requests(pattern, 1) == requests(pattern, 1)
+    and requests(pattern, 1) != requests(pattern, 2)
   expect requests(pattern, 1).any(request => request is :delete(_)) == (pattern is :mixed)
 }

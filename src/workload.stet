@@ -10,11 +10,11 @@ import ./traffic { Pattern, Positive, Traffic }
 import ./tree
 
 pub data Plan {
-  pattern: Pattern = :mixed,
-  operations: Positive = 50_000,  // how many puts and deletes to make
-  keys: Positive = 5_000,         // how many keys to choose among
-  batch: Positive = 100,          // how many operations go in a commit
-  seed: Int = 1,
+  pattern: Pattern = :mixed,                  // what the operations are like
+  operations: Positive = 50_000,              // how many puts and deletes to make
+  keys: Positive = 5_000,                     // how many keys to choose among
+  batch: Positive = 100,                      // how many operations go in a commit
+  seed: Int = 1,                              // the same seed gives the same operations
   log_limit: Size = store.default_log_limit,  // take a checkpoint when the log reaches this size
   fault: List<OperationKind>,                 // use this operation's faulty replay
   all_faults: Bool,                           // use every faulty replay
@@ -30,10 +30,11 @@ pub data Findings {
   census: Census = Census {},
 }
 
-// The engine broke its promise, in one of these ways.
-pub table Broken | message: Str {
-  pages_differ   | "recovery didn't reproduce the pages"
-  keys_differ    | "the recovered keys and values aren't those that were put"
+// The bugs in the engine that a workload can show.
+pub table Broken     | message: Str {
+  pages_differ       | "recovery didn't reproduce the pages"
+  keys_differ        | "the recovered keys and values aren't those that were put"
+  unplanned_mismatch | "a description with no planted fault didn't replay correctly"
 }
 
 pub fn Plan.faulty(self) -> List<OperationKind> {

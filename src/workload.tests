@@ -1,5 +1,4 @@
 import system { FakeDisk }
-import ./candidates { Method }
 
 with Fs, Disk, FileInfo, FileControl = FakeDisk.new()
 
