@@ -21,6 +21,7 @@ type Command =
   | scan(store: cli.File)  // print every key and value, in order
   | checkpoint(store: cli.File)  // move the log's changes into the page file
   | check(store: cli.File)  // recover the store in memory, and verify every page
+  | log(store: cli.File)  // list the records since the last checkpoint
   | workload(store: cli.File, Plan)  // fill a new store, and report mismatches and log sizes
 
 Command is cli.Cli
@@ -54,6 +55,7 @@ fn run(command: Command) {
       opened.checkpoint()
     }
     :check(folder) => io.write_stdout(report.census(audit.run(store.snapshot(folder.path()).pager)))
+    :log(folder) => io.write_stdout(report.records(store.snapshot(folder.path()).log))
     :workload(folder, plan) => {
       findings = workload.run(folder.path(), plan)
       io.write_stdout(report.findings(plan, findings))

@@ -51,7 +51,7 @@ test "a key may have 1,000 bytes, and no more" with scenarios {
 
 test "only put creates a store" with scenarios {
   with_tool(() => {
-    command = each("get db a", "delete db a", "scan db", "checkpoint db")
+    command = each("get db a", "delete db a", "scan db", "checkpoint db", "check db", "log db")
     expect run_command(command) == failure(2, "there's no store in that folder")
   })
 }
@@ -63,6 +63,20 @@ test "check counts a sound store, and reports a corrupt page" with scenarios {
     pages[5000] ^= 1
     write_file("db/pages", pages)
     expect run_command("check db") == failure(3, "the store is damaged: page 1 is corrupt")
+  })
+}
+
+test "log lists each record, with an image first for each page" with scenarios {
+  with_store(() => {
+    _ = succeed("put db c 3")
+    _ = succeed("put db c 4")
+    expect succeed("log db") == """
+      commit  page  generation  description  bytes
+           1     2           2  image           30
+           2     2           3  operation        7
+           3     2           4  difference       4
+
+      """
   })
 }
 

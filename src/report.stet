@@ -4,6 +4,7 @@ import unicode
 import ./audit { Census }
 import ./candidates { Method }
 import ./faults
+import ./log_format { LogContents }
 import ./operations { OperationKind }
 import ./tally { Amount, Mismatch, Tally }
 import ./workload { Findings, Plan }
@@ -78,6 +79,24 @@ pub fn census(found: Census) -> Text {
   levels = found.levels.with_noun("level")
   pages = found.pages.with_noun("page")
   "sound: {keys}, {levels}, {pages} ({found.free_pages.with_commas()} free)\n"
+}
+
+// `generation` is the one that the record applies to.
+pub fn records(log: LogContents) -> Text {
+  var rows: List<List<Text>> = [["commit", "page", "generation", "description", "bytes"]]
+  for index, commit in log.commits {
+    for record in commit.records {
+      rows.push([
+        "{index + 1}",
+        "{record.number}",
+        "{record.generation}",
+        record.method.name,
+        "{record.description.size}",
+      ])
+    }
+  }
+
+  unicode.format_table(rows, [:right, :right, :right, :left, :right])
 }
 
 // One line of a scan. Backslashes, control characters and bytes that aren't UTF-8 are escaped, so
