@@ -69,6 +69,12 @@ pub fn Logger.log(
     and redo(record, (old @changed).get(number)) == @changed[number]
     and ((old @changed).has(number) or record.method == :image)
 
+  // Every later record for the page is the smallest description that matches.
+  spec change = Change { before: before.page, after, operation_record }
+  claim if (old @changed).has(number) and @pending.last() is some(record) {
+    record.description == candidates.choose(change, false).description
+  }
+
   // A crash can tear the page on disk, so its first record mustn't depend on that.
   needs_image = not @changed.has(number)
   choice = candidates.choose(Change { before: before.page, after, operation_record }, needs_image)

@@ -88,6 +88,10 @@ pub fn Store.recover_again(self) -> Pager {
 pub fn Store.commit<E>(edit self, work: fn(edit Pager) fails E) {
   require not @has_failed
 
+  claim if succeeds {
+    after io.Appender.add(_, _) returned _ { io.Appender.sync returned _ }
+  } except [work]
+
   // This comes first, so that its failure isn't reported for a commit that was made.
   if @is_log_full() { @checkpoint() }
 
@@ -108,6 +112,9 @@ pub fn Store.checkpoint(edit self) {
 
   // The old log isn't replaced until the pages that stand in for it are on the disk.
   claim before io.save(_, _, _) { io.File.sync returned _ }
+
+  // The next change to any page is its first, and so carries an image.
+  claim if succeeds { @pager.logger.changed.is_empty() }
 
   @has_failed = true
   @pager.write_checkpoint(@header, @log.size)
