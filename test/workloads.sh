@@ -1,0 +1,32 @@
+#!/bin/sh
+# Runs each workload at its full size, with and without the faulty operations.
+set -eu
+
+for pattern in sequential random update mixed; do
+  "$PROGRAM" workload "sound-$pattern" --pattern "$pattern" > sound
+  "$PROGRAM" workload "faulty-$pattern" --pattern "$pattern" --all-faults > faulty
+
+  # The faults change what's logged, and never what's stored.
+  "$PROGRAM" scan "sound-$pattern" > expected
+  "$PROGRAM" scan "faulty-$pattern" | cmp - expected
+  [ -s expected ]
+
+  # The report's size for the log is the file's, if there was no checkpoint.
+  if grep -q ' 0 checkpoints' faulty; then
+    reported=$(awk '/^whole log/ { gsub(",", ""); print $4 }' faulty)
+    [ "$reported" -eq "$(wc -c < "faulty-$pattern/log")" ]
+  fi
+done
+
+# The mixed workload, which ran last, brings out all eight faults, and no mismatch without them.
+[ "$(grep -c ' page [0-9]*, generation ' faulty)" -eq 8 ]
+[ "$(grep -c ' page [0-9]*, generation ' sound)" -eq 0 ]
+
+"$PROGRAM" workload large --pattern random --operations 300000 --keys 1000000 --batch 1000 > report
+[ "$("$PROGRAM" check large)" = "$(tail -n 1 report)" ]
+[ "$("$PROGRAM" scan large | wc -l)" -eq 258899 ]
+
+# This is about the longest argument that Linux passes to a program.
+value=$(head -c 130000 /dev/zero | tr '\0' v)
+"$PROGRAM" put large long "$value"
+[ "$("$PROGRAM" get large long)" = "$value" ]
