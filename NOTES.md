@@ -12,3 +12,15 @@
 5. A change that was reported as done survives a crash or a power cut. One that wasn't is there whole, or not at all.
 6. A key reads back with the last value that was put, whichever operations are faulty.
 7. Damaged or mismatched files are refused, and never read as data.
+
+## Other rules
+- A key has at most 1,000 bytes, so that a node always holds four. A value has no limit. Either may be empty.
+- `put` creates its store if there's none, and `workload` refuses one that exists. A crash during either can leave an empty store.
+- Deleting a key that isn't there succeeds. Freed pages are reused, but the page file never shrinks.
+- `scan` writes a backslash, a control character or a byte that isn't UTF-8 as `\xNN`. `get` prints the value as it is, and a newline.
+- A checkpoint is taken before a commit once the log has reached 8 MiB, or a workload's `--log-limit`.
+- Between descriptions of the same size, the order of choice is image, difference, moves, operation.
+- `put` and `delete` warn on standard error if a description didn't match, and still succeed.
+- A writer waits for every other command on the store, and readers wait for a writer. So don't pipe a long `scan` into writes to the same store.
+- Damage to the log's last commit can't be told from a torn write, so that commit is dropped without a word. Damage to an earlier one is refused.
+- A log that's restored from an earlier copy is refused if a checkpoint has since used more of it. Otherwise it looks like a store that never had the later commits.
