@@ -114,6 +114,28 @@ test "a page from an older or a newer generation than its records is refused" {
   expect complaint() == "page 2 is at a generation that the log doesn't fit"
 }
 
+test "a log whose checksums are right, but that skips or repeats a commit, is refused" {
+  var store = two_pages()
+  for link in 1..=3 { set_links(edit store, u32(link)) }
+  _ = take store
+
+  (order, expected) = each(
+    ([0, 1, 2], "none"),
+    ([0, 2, 1], "a record for page 1 is for another generation of the page"),
+    ([0, 1, 1], "a record for page 1 is for another generation of the page"),
+    ([1, 2, 0], "a record for page 1 is its first since the checkpoint, but isn't an image"),
+  )
+
+  contents = log_format.parse(io.read("db/log"))
+  var log = contents.header.encode()
+  for index in order {
+    log.extend(log_format.frame(contents.header, log.size, contents.commits[index]))
+  }
+
+  io.save("db/log", log)
+  expect complaint() == expected
+}
+
 test "a store that has lost a file is refused, and isn't started afresh" {
   _ = two_pages()
   io.remove(if each(true, false) { "db/log" } else { "db/pages" })
