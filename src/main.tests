@@ -1,7 +1,7 @@
 // These tests run the real main on a simulated machine.
 import server/scenarios {
-  CommandResult, check_all_or_nothing, check_concurrent, power_loss, read_file_bytes, run_command,
-  write_file,
+  CommandResult, check_all_or_nothing, check_concurrent, power_loss, read_file, read_file_bytes,
+  run_command, write_file,
 }
 
 fn with_tool(scene: fn()) { scenarios.run(main, autostart: false, scene) }
@@ -86,6 +86,34 @@ test "someone else's file named log is left alone" with scenarios {
     expect run_command("put db a 1")
       == failure(3, "the store is damaged: the log has no valid header")
     expect read_file_bytes("db/log") == "Dear diary".bytes
+  })
+}
+
+// The first build wrote these stores, and each has what its `scan` printed. People have files like
+// them, so never write them afresh: if a format changes, add a store beside them.
+const old_stores = embed "golden/stores/"
+
+// Between them, the logs have all four descriptions, and faulty records that happened to match.
+table OldStore | census: Str {
+  log_only     | "2 keys, 1 level, 2 pages (0 free)"
+  sound        | "32 keys, 2 levels, 7 pages (1 free)"
+  faulty       | "67 keys, 2 levels, 5 pages (0 free)"
+}
+
+test "a store that an earlier build wrote can be read, and built on" with scenarios {
+  saved = each(OldStore.all)
+  with_tool(() => {
+    for (path, contents) in old_stores {
+      if path.strip_prefix("{saved.name}/") is some(name) { write_file("db/{name}", contents) }
+    }
+
+    entries = read_file("db/scan.txt") else panic("the store has no scan.txt")
+    expect succeed("scan db") == entries
+    expect succeed("check db") == "sound: {saved.census}\n"
+    for command in ["put db z 1", "checkpoint db"] {
+      _ = succeed(command)
+      expect succeed("scan db") == "{entries}z\t1\n"
+    }
   })
 }
 
