@@ -35,11 +35,7 @@ pub fn PageFile.read(self, number: PageNumber) -> Version? {
   file = try @file
   var block: Block = [0; block_size]
   if file.read_at(offset_of(number), edit block) < block_size { return none }
-  if block.load_le32(0) != checksum(number, block) { return none }
-
-  var page = blank_page
-  page.copy_from(block[page_at..])
-  Version { generation: try Generation.of(block.load_le64(8)), page }
+  decode_block(number, block)
 }
 
 // Fails unless this is the file that the log started from, or that with a checkpoint of the log
@@ -73,7 +69,16 @@ pub fn PageFile.write_checkpoint(
   log_end: Size,
   changed: Map<PageNumber, Version>,
 ) {
-  claim if succeeds { io.File.sync returned _ }
+  // Each page is written to this file, and nothing cuts it off again.
+  claim if succeeds {
+    every number, version in changed { is_written(number, version) }
+  }
+
+  claim before io.File.write_at(file, _, _) { file.name == (old @path).display() }
+  claim before io.File.resize(_, _) { not io.File.write_at called }
+
+  claim if succeeds { is_synced() }
+  claim before io.File.sync(file) { file.name == (old @path).display() }
 
   file = io.open_to_write(@path)
 
@@ -82,9 +87,25 @@ pub fn PageFile.write_checkpoint(
 
   label = Label { store_id: log.store_id, log_number: log.number, log_end: u64(log_end) }
   write_block(file, 0, label.as_version())
-  for number in changed.keys().sorted() { write_block(file, number, changed[number]) }
+  numbers = changed.keys().sorted()
+  prove every number, _ in changed { numbers.has(number) }
+  for at, number in numbers {
+    invariant every done in numbers[..at] { is_written(done, changed[done]) }
+
+    write_block(file, number, changed[number])
+  }
+
   file.sync()
   @file = file
+}
+
+pub spec fn is_written(number: PageNumber, version: Version) -> Bool {
+  write_block(number: number, version: version) returned _
+}
+
+// A sync came after the last write.
+pub spec fn is_synced() -> Bool {
+  io.File.sync returned _ and after io.File.write_at returned _ { io.File.sync returned _ }
 }
 
 fn PageFile.read_label(self) -> Label? {
@@ -101,11 +122,31 @@ fn Label.as_version(self) -> Version {
 }
 
 fn write_block(file: io.File, number: PageNumber, version: Version) {
+  claim if succeeds {
+    any io.File.write_at(_, at, block) returned _ {
+      at == 4096 * number and block == encode_block(number, version)
+    }
+  }
+
+  file.write_at(offset_of(number), encode_block(number, version))
+}
+
+fn encode_block(number: PageNumber, version: Version) -> Block {
+  claim decode_block(number, result) == version
+
   var block: Block = [0; block_size]
   block.store_le64(8, u64(version.generation))
   block[page_at..].copy_from(version.page)
   block.store_le32(0, checksum(number, block))
-  file.write_at(offset_of(number), block)
+  block
+}
+
+fn decode_block(number: PageNumber, block: Block) -> Version? {
+  if block.load_le32(0) != checksum(number, block) { return none }
+
+  var page = blank_page
+  page.copy_from(block[page_at..])
+  Version { generation: try Generation.of(block.load_le64(8)), page }
 }
 
 fn checksum(number: PageNumber, block: Block) -> u32 {

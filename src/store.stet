@@ -111,7 +111,13 @@ pub fn Store.checkpoint(edit self) {
   require not @has_failed
 
   // The old log isn't replaced until the pages that stand in for it are on the disk.
-  claim before io.save(_, _, _) { io.File.sync returned _ }
+  claim before io.save(_, _, _) {
+    page_file.is_synced() and every number, version in (old self).pager.logger.changed {
+      page_file.is_written(number, version)
+    }
+  }
+
+  claim never uses files except [PageFile.write_checkpoint, io.save, io.open_appender]
 
   // The next change to any page is its first, and so carries an image.
   claim if succeeds { @pager.logger.changed.is_empty() }
