@@ -5,12 +5,19 @@ import io
 import system
 import ./audit
 import ./page { Damaged, Malformed }
-import ./pager { OutOfPages }
+import ./pager { OutOfPages, Pager }
 import ./report
-import ./store { NoStore, StoreExists }
+import ./store { NoStore, Store, StoreExists }
 import ./tally { Tally }
 import ./tree
 import ./workload { Broken, Plan }
+
+// Records leave memory only by the two functions whose claims say that they're saved.
+claim never uses Pager.take_commit except [Store.commit]
+claim never uses Pager.write_checkpoint except [Store.checkpoint]
+
+// A log is only ever replaced durably.
+claim before io.save(_, _, durable) { durable }
 
 // A key-value store whose log records are replayed, and compared with the page, before they're
 // committed.

@@ -92,6 +92,19 @@ pub fn Store.commit<E>(edit self, work: fn(edit Pager) fails E) {
     after io.Appender.add(_, _) returned _ { io.Appender.sync returned _ }
   } except [work]
 
+  // No record is left in memory. They all go to the end of the log, in one frame.
+  claim if succeeds { @pager.logger.pending.is_empty() }
+  claim if succeeds {
+    after Pager.take_commit returned commit {
+      commit.records.is_empty() or any io.Appender.add(_, data) returned _ {
+        data.size <= @log.size and data == log_format.frame(@header, @log.size - data.size, commit)
+      }
+    }
+  } except [work]
+
+  claim io.Appender.add.calls.size <= 1 except [work]
+  claim @has_failed == fails
+
   // This comes first, so that its failure isn't reported for a commit that was made.
   if @is_log_full() { @checkpoint() }
 
@@ -117,6 +130,7 @@ pub fn Store.checkpoint(edit self) {
     }
   }
 
+  claim before io.save(_, _, durable) { durable }
   claim never uses files except [PageFile.write_checkpoint, io.save, io.open_appender]
 
   // The next change to any page is its first, and so carries an image.
