@@ -33,6 +33,7 @@ pub data Choice { method: Method, description: List<u8>, trials: List<Trial> }
 // Both the logger's trials and recovery replay through this function.
 pub fn replay(method: Method, description: [u8], before: Page) -> Page? {
   claim never panics
+  claim terminates
 
   var page = before
   match method {

@@ -3,6 +3,7 @@
 import bytes { Bytes }
 import crc
 import ./candidates { Change, Method, Trial }
+import ./history
 import ./page { Page, PageNumber, blank_page }
 
 // How many logged changes a page has had. It goes on counting when the page is freed and reused.
@@ -32,14 +33,27 @@ pub table Refusal  | message: Str {
 }
 
 // The state since the last checkpoint: the latest version of each page that has changed, and the
-// records that are yet to be committed.
+// records that are yet to be committed. `records` is all that it has logged or recovered.
 pub type Logger {
   pub readonly changed: Map<PageNumber, Version> = Map(),
   pub readonly pending: List<Record> = [],
+  pub readonly records: ProofOnly<List<Record>> = proof_only([]),
 }
+  claim history.is_sound(@records)
+
+  // The pages in memory are exactly those that the records make.
+  claim every number: PageNumber {
+    match @changed.get(number) {
+      some(version) => history.page_after(@records, number) == version.page
+        and history.last_for(@records, number) is some(last)
+        and version.generation == last.generation + 1
+      none =>
+        history.page_after(@records, number) is none and history.last_for(@records, number) is none
+    }
+  }
 
 pub fn Logger.new() -> Logger {
-  claim result.changed.is_empty() and result.pending.is_empty()
+  claim result.changed.is_empty() and result.pending.is_empty() and result.records.is_empty()
 
   Logger {}
 }
@@ -63,6 +77,7 @@ pub fn Logger.log(
 
   // It adds one record, which takes recovery from the old state to the new one.
   claim @pending.size == old @pending.size + 1 and @pending.starts_with(old @pending)
+  claim @pending.last() is some(record) and @records == old @records + [record]
   claim @pending.last() is some(record)
     and record.number == number
     and record.generation == before.generation
@@ -78,21 +93,23 @@ pub fn Logger.log(
   // A crash can tear the page on disk, so its first record mustn't depend on that.
   needs_image = not @changed.has(number)
   choice = candidates.choose(Change { before: before.page, after, operation_record }, needs_image)
-  @pending.push(Record {
+  logged = Record {
     number,
     generation: before.generation,
     method: choice.method,
     description: choice.description,
     checksum: crc.crc32c(0, after),
-  })
+  }
 
+  @records = proof_only(@records + [logged])
+  @pending.push(logged)
   @changed[number] = Version { generation: before.generation + 1, page: after }
   choice.trials
 }
 
 pub fn Logger.take_commit(edit self) -> Commit {
   claim result.records == old @pending and @pending.is_empty()
-  claim identical(@changed, old @changed)
+  claim identical(@changed, old @changed) and @records == old @records
 
   Commit { records: replace(edit @pending, []) }
 }
@@ -102,12 +119,15 @@ pub fn Logger.recover(edit self, record: Record) fails Refusal {
   spec was = (old @changed).get(record.number)
   claim succeeds == (redo(record, was) succeeds)
   claim if succeeds { @changed.get(record.number) == redo(record, was) }
+  claim succeeds == history.may_follow(old @records, record)
+  claim if succeeds { @records == old @records + [record] }
   claim if fails { identical(self, old self) }
   claim every other: PageNumber {
     other == record.number or @changed.get(other) == (old @changed).get(other)
   }
 
   @changed[record.number] = redo(record, @changed.get(record.number))
+  @records = proof_only(@records + [record])
 }
 
 // Returns the version that a record makes. `latest` is what the page's earlier records made, or
