@@ -3,8 +3,10 @@
 
 import crc
 import ./candidates
-import ./logger { Record }
+import ./logger { Commit, Record }
 import ./page { Page, PageNumber, blank_page }
+
+pub spec fn records_in(commits: [Commit]) -> [Record] { commits.flat_map(commit => commit.records) }
 
 // Every record may follow those before it.
 pub spec fn is_sound(records: [Record]) -> Bool {
@@ -23,6 +25,14 @@ pub spec fn may_follow(earlier: [Record], record: Record) -> Bool {
     and record.generation < Int.max_value()
     and replayed(record, page_after(earlier, record.number)) is some(page)
     and crc.crc32c(0, page) == record.checksum
+}
+
+pub spec fn first_for(records: [Record], number: PageNumber) -> Record? {
+  claim (result is none) == (last_for(records, number) is none)
+
+  last = records.last() else return none
+  earlier = first_for(records[..records.size - 1], number)
+  if earlier is none and last.number == number { last } else { earlier }
 }
 
 pub spec fn last_for(records: [Record], number: PageNumber) -> Record? {

@@ -121,6 +121,7 @@ pub fn Logger.recover(edit self, record: Record) fails Refusal {
   claim if succeeds { @changed.get(record.number) == redo(record, was) }
   claim succeeds == history.may_follow(old @records, record)
   claim if succeeds { @records == old @records + [record] }
+  claim @pending == old @pending
   claim if fails { identical(self, old self) }
   claim every other: PageNumber {
     other == record.number or @changed.get(other) == (old @changed).get(other)

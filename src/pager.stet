@@ -1,6 +1,7 @@
 // The store's pages as the tree sees them. Every change to one goes through the logger, and stays
 // in memory until a checkpoint.
 
+import ./history
 import ./log_format { LogContents, LogHeader }
 import ./logger { Commit, Generation, Logger, Record, Version }
 import ./operations { Operation, OperationKind }
@@ -23,20 +24,67 @@ data Span { first: Generation, last: Generation }
 
 // Replays the log over the page file, in memory.
 pub fn Pager.recover(take file: PageFile, log: LogContents) -> Pager {
+  // Every record is applied, once and in order. Logger's claims say what pages that makes.
+  spec records = history.records_in(log.commits)
+  claim if succeeds {
+    result.logger.records == records and result.logger.pending.is_empty()
+  }
+
+  claim if history.is_sound(records) { Logger.recover never failed }
+
+  // A page that's new since the checkpoint starts at generation 0. Any other is read from the disk,
+  // and has to be torn, or at a generation that its records cover.
+  claim if succeeds {
+    every number, latest in result.logger.changed {
+      history.first_for(records, number) is some(first)
+        and if number > log.header.page_count {
+          first.generation == 0
+        } else {
+          fits_disk(number, first.generation, latest.generation)
+        }
+    }
+  }
+
+  // The store grows by just the pages that have records.
+  claim if succeeds {
+    result.page_count >= log.header.page_count and every number: PageNumber {
+      if number > log.header.page_count {
+        result.logger.changed.has(number) == (number <= result.page_count)
+      }
+    }
+  }
+
+  claim if succeeds {
+    PageFile.check_belongs_with(_, log.header, log.end) returned _
+  }
+
   file.check_belongs_with(log.header, log.end)
 
   var pager = Pager { file, logger: Logger.new(), page_count: log.header.page_count }
   var spans = Map<PageNumber, Span>()
-  for commit in log.commits {
-    for record in commit.records {
+  for done, commit in log.commits {
+    invariant pager.logger.records == history.records_in(log.commits[..done])
+    invariant pager.is_replayed(log.header.page_count, spans)
+    invariant if history.is_sound(records) { Logger.recover never failed }
+
+    for at, record in commit.records {
+      invariant pager.logger.records
+        == history.records_in(log.commits[..done]) + commit.records[..at]
+      invariant pager.is_replayed(log.header.page_count, spans)
+      invariant if history.is_sound(records) { Logger.recover never failed }
+
       pager.recover_record(record)
       spans.get_or_insert(record.number, Span { first: record.generation, last: 0 }).last =
         record.generation + 1
     }
   }
 
-  // A block that doesn't read was torn, and the log's image replaces it.
   for number, span in spans {
+    invariant every done, fitted in spans {
+      _rest.has(done) or done > log.header.page_count or fits_disk(done, fitted.first, fitted.last)
+    }
+
+    // A block that doesn't read was torn, and the log's image replaces it.
     if number <= log.header.page_count and pager.file.read(number) is some(stored) {
       if not (span.first <= stored.generation <= span.last) {
         fail Damaged { reason: "page {number} is at a generation that the log doesn't fit" }
@@ -44,7 +92,37 @@ pub fn Pager.recover(take file: PageFile, log: LogContents) -> Pager {
     }
   }
 
+  prove every number, latest in pager.logger.changed {
+    spans.has(number)
+      and history.first_for(records, number) is some(first)
+      and spans[number].first == first.generation
+      and spans[number].last == latest.generation
+      and (number > log.header.page_count
+        or fits_disk(number, spans[number].first, spans[number].last))
+  }
+
   pager
+}
+
+// What holds between one record and the next, if the store had `checkpointed` pages before them.
+spec fn Pager.is_replayed(self, checkpointed: PageNumber, spans: Map<PageNumber, Span>) -> Bool {
+  @logger.pending.is_empty() and @page_count >= checkpointed and every number: PageNumber {
+    match @logger.changed.get(number) {
+      some(latest) => number <= @page_count
+        and history.first_for(@logger.records, number) is some(first)
+        and (number <= checkpointed or first.generation == 0)
+        and spans.get(number) is some(span)
+        and span.first == first.generation
+        and span.last == latest.generation
+      none => not spans.has(number) and not (checkpointed < number <= @page_count)
+    }
+  }
+}
+
+spec fn fits_disk(number: PageNumber, first: Int, last: Int) -> Bool {
+  any PageFile.read(_, read_number) returned found {
+    read_number == number and if found is some(stored) { first <= stored.generation <= last }
+  }
 }
 
 fn Pager.recover_record(edit self, record: Record) {
@@ -61,17 +139,35 @@ fn Pager.recover_record(edit self, record: Record) {
 pub fn Pager.read(self, number: PageNumber) -> Page { @version(number).page }
 
 pub fn Pager.version(self, number: PageNumber) -> Version {
+  // It's the page's latest change, or else what a block with the right checksum holds.
+  claim if succeeds {
+    match @logger.changed.get(number) {
+      some(latest) => result == latest
+      none => PageFile.read(number: number) returned some(result)
+    }
+  }
+
   if not (1 <= number <= @page_count) { fail no_such_page(number) }
   if @logger.changed.get(number) is some(latest) { return latest }
   @file.read(number) else fail Damaged { reason: "page {number} is corrupt" }
 }
 
 pub fn Pager.change(edit self, number: PageNumber, operation: Operation) {
+  // The record is made for the generation that the page is at, in memory or on the disk.
+  claim before Logger.log(_, logged, before, _, _) {
+    logged == number and last Pager.version(number: number) returned found and found == before
+  }
+
   @perform(number, @version(number), operation)
 }
 
 // Performs an operation on a new, blank page, and returns its number.
 pub fn Pager.add_page(edit self, operation: Operation) -> PageNumber {
+  // This is what recovery demands of a new page.
+  claim before Logger.log(_, logged, before, _, _) {
+    logged == old @page_count + 1 and before.generation == 0
+  }
+
   number = @page_count.checked_add(1) else fail OutOfPages {}
   @perform(number, Version { generation: 0, page: blank_page }, operation)
   @page_count = number

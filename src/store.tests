@@ -1,6 +1,8 @@
 import system { FakeDisk }
+import ./logger { Logger, Version }
 import ./node { Cell, Header }
-import ./page { PageNumber }
+import ./page { PageNumber, blank_page }
+import ./samples { sample_leaf }
 
 with Fs, Disk, FileInfo, FileControl = FakeDisk.new()
 
@@ -133,6 +135,25 @@ test "a log whose checksums are right, but that skips or repeats a commit, is re
   }
 
   io.save("db/log", log)
+  expect complaint() == expected
+}
+
+test "a new page has to be the next one, and to start at generation 0" {
+  _ = two_pages()
+  (number, generation, expected) = each(
+    (3, 0, "none"),
+    (3, 1, "there's no page 3"),
+    (4, 0, "there's no page 4"),
+    (0, 0, "there's no page 0"),
+  )
+
+  var changes = Logger.new()
+  _ = changes.log(u32(number), Version { generation, page: blank_page }, sample_leaf(), [])
+  log = io.read("db/log")
+  io.save(
+    "db/log",
+    log + log_format.frame(log_format.parse(log).header, log.size, changes.take_commit()),
+  )
   expect complaint() == expected
 }
 
