@@ -3,6 +3,8 @@ import server/scenarios {
   CommandResult, check_all_or_nothing, check_concurrent, power_loss, read_file, read_file_bytes,
   run_command, write_file,
 }
+import ./operations { Operation }
+import ./pager { Recorder }
 
 fn with_tool(scene: fn()) { scenarios.run(main, autostart: false, scene) }
 
@@ -150,6 +152,39 @@ test "a workload reports its mismatches and sizes" with scenarios {
 }
 
 const expected_report: Str = embed "golden/workload.txt"
+
+// A mistake that nobody planted: the record of a remove names the next slot.
+type OffByOne {}
+
+OffByOne is Recorder {
+  fn describe(self, operation: Operation, edit out: List<u8>, is_faulty: Bool) {
+    recorded = if operation is :remove(slot) { Operation.remove(slot + 1) } else { operation }
+    operations.describe(recorded, edit out, is_faulty)
+  }
+}
+
+test "put and delete warn of a wrong record, and still succeed"
+    with scenarios, Recorder = OffByOne {} {
+  (command, entries) = each(("put db a longer", "a\tlonger\nb\t2\n"), ("delete db a", "b\t2\n"))
+  with_store(() => {
+    warning = "selflog: warning: a record didn't replay correctly, so another was logged\n"
+    expect run_command(command) == CommandResult { stderr: warning }
+    expect succeed("scan db") == entries
+  })
+}
+
+test "a workload that finds a wrong record says where, and exits with 4"
+    with scenarios, Recorder = OffByOne {} {
+  with_tool(() => {
+    outcome = run_command("workload db --operations 900 --keys 200 {each("", "--fault append")}")
+    expect outcome.exit_code == 4
+    expect outcome.stderr
+      == "selflog: a description with no planted fault didn't replay correctly\n"
+    row = outcome.stdout.lines().first_where(line => line.starts_with("remove")) else ""
+    expect row.words().list().join(" ") == "remove 324 324 page 2, generation 10, byte 16 -"
+    expect succeed("check db") == "sound: 101 keys, 2 levels, 15 pages (6 free)\n"
+  })
+}
 
 test "a workload's options are checked" with scenarios {
   with_tool(() => {

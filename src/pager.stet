@@ -18,6 +18,22 @@ pub type Pager {
   pub faulty: List<OperationKind> = [],  // The operations whose records ask for a faulty replay.
 }
 
+// Writes an operation's own record. It's a port so that a test can play the contributor whose
+// record is wrong, and see that the user is told.
+pub port Recorder {
+  describe(operation: Operation, edit out: List<u8>, is_faulty: Bool)
+}
+
+type FaithfulRecorder {}
+
+FaithfulRecorder is Recorder {
+  fn describe(self, operation: Operation, edit out: List<u8>, is_faulty: Bool) {
+    operations.describe(operation, edit out, is_faulty)
+  }
+}
+
+default Recorder = FaithfulRecorder {}
+
 // A page on disk has to be at a generation from the one that its first record was made for to the
 // one that its last record makes. It's past the first only if a checkpoint was cut short.
 data Span { first: Generation, last: Generation }
@@ -182,7 +198,7 @@ fn Pager.perform(edit self, number: PageNumber, before: Version, operation: Oper
   needed_image = not @logger.changed.has(number)
   var after = before.page, operation_record = List<u8>()
   operation.perform(edit after)
-  operations.describe(operation, edit operation_record, is_faulty)
+  Recorder.describe(operation, edit operation_record, is_faulty)
 
   trials = @logger.log(number, before, after, operation_record)
   record = @logger.pending.last() else panic("the logger made no record")
