@@ -58,6 +58,13 @@ pub fn choose(change: Change, needs_image: Bool) -> Choice {
     }
   }
 
+  // Every method is tried, and its trial tells the truth.
+  claim result.trials.size == Method.all.size and every method: Method {
+    trial = result.trials[Int(method)]
+    is_right = replay(method, describe(method, change), change.before) == change.after
+    trial.method == method and (trial.verdict is :matches) == is_right
+  }
+
   // An image always matches, so there's always something to log. The others are tried even when
   // they can't win, so that a faulty operation is reported wherever it goes wrong.
   var choice = Choice { method: :image, description: describe(:image, change), trials: [] }
@@ -89,6 +96,7 @@ fn describe(method: Method, change: Change) -> List<u8> {
 }
 
 fn try_out(method: Method, description: [u8], change: Change) -> Trial {
+  claim result.method == method
   claim (result.verdict is :matches) == (replay(method, description, change.before) == change.after)
 
   verdict: Verdict = match replay(method, description, change.before) {

@@ -90,6 +90,8 @@ pub fn Logger.log(
     record.description == candidates.choose(change, false).description
   }
 
+  claim result == candidates.choose(change, not (old @changed).has(number)).trials
+
   // A crash can tear the page on disk, so its first record mustn't depend on that.
   needs_image = not @changed.has(number)
   choice = candidates.choose(Change { before: before.page, after, operation_record }, needs_image)

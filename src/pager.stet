@@ -193,6 +193,12 @@ pub fn Pager.add_page(edit self, operation: Operation) -> PageNumber {
 pub data OutOfPages {}
 
 fn Pager.perform(edit self, number: PageNumber, before: Version, operation: Operation) {
+  claim after Logger.log returned trials {
+    any Tally.add(_, outcome) returned _ {
+      outcome.trials == trials and outcome.is_faulty == (old @faulty).has(operation.kind())
+    }
+  }
+
   kind = operation.kind()
   is_faulty = @faulty.has(kind)
   needed_image = not @logger.changed.has(number)

@@ -35,6 +35,13 @@ pub data Tally {
 }
 
 pub fn Tally.add(edit self, outcome: Outcome) {
+  // A planted fault excuses its own operation's record, and nothing else.
+  claim @unplanned_mismatches
+    == old @unplanned_mismatches + outcome.trials.count(
+      trial => trial.verdict is not :matches
+        and not (outcome.is_faulty and trial.method is :operation)
+    )
+
   record = outcome.record
   edit totals = @by_operation[Int(outcome.kind)]
   totals.changes += 1
