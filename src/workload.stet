@@ -42,6 +42,11 @@ pub fn Plan.faulty(self) -> List<OperationKind> {
 }
 
 pub fn run(folder: Path, plan: Plan) -> Findings {
+  // No log is replaced, or left at the end, until recovery from it has been rehearsed. A commit
+  // would take a checkpoint of its own if the log were full, which is why the loop takes it first.
+  claim before Store.checkpoint(_) { is_rehearsed() } except [Store.commit]
+  claim if succeeds { is_rehearsed() and compare returned _ }
+
   var opened = store.create(folder, plan.log_limit)
   opened.plant_faults(plan.faulty())
 
@@ -75,7 +80,17 @@ pub fn run(folder: Path, plan: Plan) -> Findings {
   Findings { ..findings, tally: opened.pager.tally, census: compare(recovered, traffic.expected) }
 }
 
+spec fn is_rehearsed() -> Bool {
+  rehearse_recovery never failed and after Store.commit returned _ { rehearse_recovery returned _ }
+}
+
 fn rehearse_recovery(opened: Store) -> Pager {
+  claim if succeeds {
+    Store.recover_again returned _ and every number, version in opened.pager.logger.changed {
+      result.logger.changed.get(number) == version
+    }
+  }
+
   recovered = opened.recover_again()
   if recovered.logger.changed != opened.pager.logger.changed { fail Broken.pages_differ }
   recovered

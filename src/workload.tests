@@ -1,3 +1,4 @@
+import io
 import system { FakeDisk }
 
 with Fs, Disk, FileInfo, FileControl = FakeDisk.new()
@@ -27,6 +28,30 @@ test "choosing for each change takes fewer bytes than any one method would" {
   tally = run("db", Plan { ..small_plan(:mixed, []), all_faults: each(false, true) }).tally
   logged = tally.by_method.sum(totals => totals.logged.bytes)
   expect tally.by_method.all(totals => logged < totals.bytes_alone)
+}
+
+test "a workload takes every checkpoint itself, so that no log goes unrehearsed" {
+  findings = run("db", Plan { ..small_plan(:mixed, []), log_limit: each(0, 40_000) })
+  expect store.snapshot("db").log.header.number == u64(findings.checkpoints + 1)
+}
+
+fn store_with(folder: Path, values: [Str]) -> Store {
+  var opened = store.create(folder)
+  for value in values {
+    opened.commit((edit pager) => tree.put(edit pager, "a", value))
+  }
+
+  opened
+}
+
+// Each of these logs changes the same two pages as the store's own.
+test "a rehearsal notices a page with another byte, or at another generation" {
+  opened = store_with("db", ["1", "2"])
+  expect rehearse_recovery(opened) succeeds
+  values: List<Str> = each(["1", "3"], ["2"], ["1"])
+  _ = store_with("other", values)
+  io.save("db/log", io.read("other/log"))
+  expect rehearse_recovery(opened) fails Broken.pages_differ
 }
 
 test "the final comparison notices a wrong, a missing and an extra key" {
