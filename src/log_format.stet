@@ -51,7 +51,12 @@ pub fn parse(log: [u8]) -> LogContents fails Damaged {
     end += frame_head_size + payload.size
   }
 
-  // A commit is synced before the next is written, so a crash can only tear the last one.
+  // A commit is synced before the next is written, so a crash can only tear the last one. This one
+  // isn't the last if the log goes on past the size in its head, or has another head.
+  if has_frame_head(log, header, end) and log.load_le64(end) < log.size - end - frame_head_size {
+    fail damaged_commit(end)
+  }
+
   for at in end + 1..log.size {
     if has_frame_head(log, header, at) { fail damaged_commit(end) }
   }

@@ -44,6 +44,18 @@ test "a changed byte is refused, unless it's in the last commit, which then coun
   }
 }
 
+// One bad sector can do this, as a commit may take under 50 bytes.
+test "damage from inside an earlier commit to the log's end is refused" {
+  (log, ends) = sample_log()
+  byte: u8 = each(0, 0xff)
+  for from in ends[1] + frame_head_size..ends[2] {
+    var changed = copy log
+    changed[from..].fill(byte)
+    expect parse(changed) fails Damaged { reason }
+      and reason == "the commit at byte {ends[1]} of the log is corrupt"
+  }
+}
+
 test "zeros, a repeated frame or another log's frame after the end isn't read" {
   (log, ends) = sample_log()
   older = LogHeader { ..sample_header, number: 2 }
