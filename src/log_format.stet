@@ -22,6 +22,8 @@ pub data LogHeader { store_id: u64, number: u64, page_count: PageNumber }
 pub data LogContents { header: LogHeader, commits: List<Commit>, end: Size }
 
 pub fn LogHeader.encode(self) -> List<u8> {
+  claim result.size == header_size and parse_header(result) == self
+
   var out = copy magic.bytes
   out.put_le64(@store_id)
   out.put_le64(@number)
@@ -32,6 +34,16 @@ pub fn LogHeader.encode(self) -> List<u8> {
 
 // Returns the frame that holds a commit at offset `at` of the log.
 pub fn frame(header: LogHeader, at: Size, commit: Commit) -> List<u8> {
+  // Wherever it's put in a log, and whatever follows it, it reads back there. No commit is empty,
+  // or comes near 2^48 bytes.
+  claim every log: List<u8> {
+    if appears_at(log, result, at) and frame_head_size < result.size < 1 << 48 {
+      payload_at(log, header, at) is some(found)
+        and found.size == result.size - frame_head_size
+        and logger.decode_commit(found) == commit
+    }
+  }
+
   payload = commit.encode()
   var out = List<u8>()
   out.put_le64(u64(payload.size))
@@ -44,9 +56,18 @@ pub fn frame(header: LogHeader, at: Size, commit: Commit) -> List<u8> {
 pub fn parse(log: [u8]) -> LogContents fails Damaged {
   claim if succeeds { result.end <= log.size }
 
+  // The commits are those of the frames from the header on, in order, and it stops at no whole one.
+  claim if succeeds {
+    parse_header(log) == result.header
+      and end_of(log, result.header, result.commits) == result.end
+      and payload_at(log, result.header, result.end) is none
+  }
+
   header = parse_header(log) else fail Damaged { reason: "the log has no valid header" }
   var commits = List<Commit>(), end: Size = header_size
   while payload_at(log, header, end) is some(payload) {
+    invariant end_of(log, header, commits) == end
+
     commits.push(logger.decode_commit(payload) else fail damaged_commit(end))
     end += frame_head_size + payload.size
   }
@@ -62,6 +83,15 @@ pub fn parse(log: [u8]) -> LogContents fails Damaged {
   }
 
   LogContents { header, commits, end }
+}
+
+// Where these commits end, or none unless the log's first frames hold exactly them.
+spec fn end_of(log: [u8], header: LogHeader, commits: [Commit]) -> Int? {
+  last = commits.last() else return header_size
+  at = try end_of(log, header, commits[..commits.size - 1])
+  if not (0 <= at <= log.size) { return none }
+  payload = try payload_at(log, header, at)
+  if logger.decode_commit(payload) == last { at + frame_head_size + payload.size } else { none }
 }
 
 fn damaged_commit(at: Size) -> Damaged {
