@@ -137,6 +137,11 @@ test "two commands at once act as if one ran after the other" (
   with_store(() => check_concurrent(first.arguments, second.arguments, reads: ["scan db"]))
 }
 
+test "two commands that each create the store act as if one ran after the other" with scenarios {
+  second = each("put db b 2", "workload db --operations 5")
+  with_tool(() => check_concurrent("put db a 1", second, reads: ["scan db"]))
+}
+
 test "whatever fails, a command happens wholly or not at all" with scenarios {
   command = each(StoreCommand.put, :put_long, :delete, :checkpoint)
   with_store(() => check_all_or_nothing(command.arguments, reads: ["scan db"]))

@@ -77,6 +77,8 @@ pub fn PageFile.write_checkpoint(
   claim before io.File.write_at(file, _, _) { file.name == (old @path).display() }
   claim before io.File.resize(_, _) { not io.File.write_at called }
 
+  // The file's name is on the disk, and so is all that was written.
+  claim before io.open_to_write(_, _, durable) { durable }
   claim if succeeds { is_synced() }
   claim before io.File.sync(file) { file.name == (old @path).display() }
 

@@ -182,3 +182,61 @@ test "a power cut at any write keeps every finished commit, and no half of one" 
   (first, second) = links()
   expect first == second and finished <= first <= finished + 1
 }
+
+test "a commit that was read back after its sync failed survives a power cut, with the next" {
+  var store = two_pages()
+  synced = io.read("db/log")
+  set_links(edit store, 1)
+  _ = take store
+
+  // This leaves the log as a writer does that's killed just after its sync has failed.
+  frame = io.read("db/log")[synced.size..].list()
+  io.save("db/log", synced)
+  file = io.open_to_write("db/log")
+  file.write_at(synced.size, frame)
+  Disk.failing_syncs = 1
+  expect file.sync() fails _
+  _ = take file
+
+  store = open("db")
+  store.commit((edit pager) => pager.change(1, :link(2)))
+  _ = take store
+  Disk.restart(each(0..4))
+  expect links() == (2, 1)
+}
+
+test "a checkpoint that's tried again after its sync failed saves the new pages" {
+  var store = two_pages()
+  store.commit((edit pager) => _ = pager.add_page(:format(Header { kind: :leaf, link: 7 }, [])))
+  Disk.syncs_before_failure = each(0..3)
+  expect store.checkpoint() fails io.Error { .. }
+  _ = take store
+
+  Disk.syncs_before_failure = none
+  store = open("db")
+  store.checkpoint()
+  _ = take store
+  Disk.restart(each(0..4))
+  expect node.header(snapshot("db").pager.read(3)).link == 7
+}
+
+// Whether another reader, and another writer, could have the store now.
+fn is_free() -> (Bool, Bool) { (can_lock(shared: true), can_lock(shared: false)) }
+
+fn can_lock(shared: Bool) -> Bool {
+  _ = io.lock("db/", wait: 1s, shared: shared) catch io.Error { reason: :busy, .. } { return false }
+  true
+}
+
+test "a writer keeps everyone out until it's done, and a reader keeps writers out" {
+  var store = create("db")
+  expect is_free() == (false, false)
+  _ = take store
+  store = if each(true, false) { open("db") } else { open_or_create("db") }
+  expect is_free() == (false, false)
+  _ = take store
+  found = snapshot("db")
+  expect is_free() == (true, false)
+  _ = take found
+  expect is_free() == (true, true)
+}
