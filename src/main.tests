@@ -3,7 +3,10 @@ import server/scenarios {
   CommandResult, check_all_or_nothing, check_concurrent, power_loss, read_file, read_file_bytes,
   run_command, write_file,
 }
+import ./log_format { LogHeader }
+import ./logger { Logger, Version }
 import ./operations { Operation }
+import ./page { blank_page, page_size }
 import ./pager { Recorder }
 
 fn with_tool(scene: fn()) { scenarios.run(main, autostart: false, scene) }
@@ -21,6 +24,8 @@ fn with_store(scene: fn()) {
     scene()
   })
 }
+
+fn file_bytes(path: Str) -> List<u8> { read_file_bytes(path) else panic("there's no such file") }
 
 fn failure(exit_code: Int, message: Str) -> CommandResult {
   CommandResult { exit_code, stderr: "selflog: {message}\n" }
@@ -61,7 +66,7 @@ test "only put creates a store" with scenarios {
 test "check counts a sound store, and reports a corrupt page" with scenarios {
   with_store(() => {
     expect succeed("check db") == "sound: 2 keys, 1 level, 2 pages (0 free)\n"
-    var pages = read_file_bytes("db/pages") else panic("there's no page file")
+    var pages = file_bytes("db/pages")
     pages[5000] ^= 1
     write_file("db/pages", pages)
     expect run_command("check db") == failure(3, "the store is damaged: page 1 is corrupt")
@@ -79,6 +84,56 @@ test "log lists each record, with an image first for each page" with scenarios {
            3     2           4  difference       4
 
       """
+  })
+}
+
+// The two stores have the same history, so only their ids tell the files apart.
+test "a file from another store is refused" with scenarios {
+  name = each("log", "pages")
+  with_store(() => {
+    for command in ["put other a 7", "checkpoint other", "put other b 8"] { _ = succeed(command) }
+    write_file("db/{name}", file_bytes("other/{name}"))
+    expect run_command(each("scan db", "put db c 3"))
+      == failure(3, "the store is damaged: the log and the page file are from different stores")
+  })
+}
+
+test "an earlier copy of the log is refused once a checkpoint has used more of it" with scenarios {
+  with_store(() => {
+    earlier = file_bytes("db/log")
+    for command in ["put db c 3", "checkpoint db"] { _ = succeed(command) }
+    write_file("db/log", earlier)
+    expect run_command("scan db")
+      == failure(3, "the store is damaged: the log is older than the page file")
+  })
+}
+
+test "a page that was logged correctly, but isn't a node, is reported as damage" with scenarios {
+  with_tool(() => {
+    var changes = Logger.new()
+    for number in 1..=2 {
+      _ = changes.log(
+        u32(number),
+        Version { generation: 0, page: blank_page },
+        [0xff; page_size],
+        [],
+      )
+    }
+
+    header = LogHeader { store_id: 1, number: 1, page_count: 0 }
+    frame = log_format.frame(header, log_format.header_size, changes.take_commit())
+    write_file("db/log", header.encode() + frame)
+    expect run_command(each("get db a", "put db a 1", "delete db a", "scan db", "check db"))
+      == failure(3, "the store is damaged: a page doesn't follow its layout")
+  })
+}
+
+// Exit code 1 would say that the key isn't there.
+test "a file that can't be read gives exit code 2" with scenarios {
+  with_tool(() => {
+    write_file("db/log/inner", "")
+    outcome = run_command("get db a")
+    expect outcome.exit_code == 2 and outcome.stderr.contains("db/log")
   })
 }
 

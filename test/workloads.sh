@@ -30,3 +30,13 @@ done
 value=$(head -c 130000 /dev/zero | tr '\0' v)
 "$PROGRAM" put large long "$value"
 [ "$("$PROGRAM" get large long)" = "$value" ]
+
+# A put takes a checkpoint first if the log has reached 8 MiB, and not before.
+log_size_after_put() {
+  "$PROGRAM" workload "$1" --pattern sequential --operations "$2" --log-limit 100000000 > /dev/null
+  "$PROGRAM" put "$1" key value
+  wc -c < "$1/log"
+}
+
+[ "$(log_size_after_put below 52000)" -gt 8000000 ]
+[ "$(log_size_after_put above 54000)" -lt 10000 ]
