@@ -186,7 +186,14 @@ test "a power cut at any write keeps every finished commit, and no half of one" 
 test "a commit that was read back after its sync failed survives a power cut, with the next" {
   var store = two_pages()
   synced = io.read("db/log")
-  set_links(edit store, 1)
+
+  // It spans two blocks, since the next commit would save its last block anyway.
+  store.commit(
+    (edit pager) => for number in 1..=2 {
+      cell = Cell { key: "k", value: [u8(7); 3000] }
+      pager.change(u32(number), :format(Header { kind: :leaf, link: 1 }, [cell]))
+    }
+  )
   _ = take store
 
   // This leaves the log as a writer does that's killed just after its sync has failed.
