@@ -3,6 +3,7 @@
 ## Open questions
 - **What is a page's generation?** SPEC.md doesn't say whether it counts changes or reuses of a page. Here it counts every logged change, and goes on counting when a page is freed and reused, which covers both readings.
 - **What should happen when an operation's record doesn't replay correctly?** Here the change still commits, under the smallest description that does, and the mismatch is reported. The page that the tree made is taken to be the right one.
+- **Is rule 7 worth a new format for the page file?** Today's can't show two kinds of mismatch, and reads them as data. One is an older, intact copy of a page that has no record in the log, as after a write that the disk lost. The other is a page file from another store or checkpoint whose label (block 0) is damaged too, since that looks like a checkpoint that was cut short.
 
 ## Rules that must always hold
 1. A record is logged only if replaying it reproduces the new page byte for byte.
@@ -12,6 +13,7 @@
 5. A change that was reported as done survives a crash or a power cut. One that wasn't is there whole, or not at all.
 6. A key reads back with the last value that was put, whichever operations are faulty.
 7. Damaged or mismatched files are refused, and never read as data.
+8. A store that an earlier build wrote reads the same in every later one.
 
 ## Other rules
 - A key has at most 1,000 bytes, so that a node always holds four. A value has no limit. Either may be empty.

@@ -58,27 +58,40 @@ A workload makes about 100,000 operations a second at its default size, and abou
 
 ## Adding a page operation
 
-Add a case and a new code in src/operations.stet, and the compiler lists the matches to extend there and in src/faults.stet. Have src/tree.stet use it, and run the workloads. If its record ever replays wrongly, the report says where, the exit code is 4, and the store is still sound.
+Add a case and a new code in src/operations.stet, and the compiler lists the matches to extend there and in src/faults.stet. Have src/tree.stet use it, and run the workloads. If its record ever replays wrongly, the report says where, the exit code is 4, and the store is still sound. Then add its two rows to the fingerprints in src/operations.tests, since logs on disk need its replay to stay as it is.
 
 ## What's proved
 
-- Every record that the logger makes replays to the new page byte for byte, and recovery accepts it after the page's earlier records. For an image, that's proved for every page. The other three descriptions are checked on every change, and dropped if they don't match.
+Logging:
+- Every record that the logger makes replays to the new page byte for byte. For an image, that's proved for every page. The other three descriptions are checked on every change, and dropped if they don't match.
 - A page's first record after a checkpoint is an image. Each later one is the smallest of the four descriptions that match.
-- Recovery applies a page's first record only if it's an image, and a later one only if the page is at exactly the generation that the record names.
-- No record, however wrong, can make replay panic.
-- A commit's records decode to what was encoded.
-- A commit that writes to the log syncs it before it succeeds, and a checkpoint syncs the pages before it replaces the log.
+- A record is made for the generation that its page is at, in memory or as read from the disk. A new page's is 0.
+- All four descriptions of every change are tried, and each mismatch that no planted fault explains is counted. Telling the user is only tested.
+- Replay ends and doesn't panic, however wrong the record is.
+
+Recovery (src/history.stet states the rule):
+- If recovery succeeds, it has applied every record of the log, once and in order. Each page's first was an image, and each later one was for exactly the generation that the one before it made. The pages in memory are those that this replay makes.
+- A page that's new since the checkpoint started at generation 0. Every other page with records was read from the disk, and was either unreadable or at a generation that its records cover. That the read looks in the right place is only tested.
+- A logger's own records always keep the rule for replay, and recovery never refuses such records for their order or their result. That a sound store passes its other checks is only tested.
+
+Files:
+- A commit's records, a log's header, a frame and a page's block each read back as they were written. A log that's accepted gives the commits of its frames in order, up to the first that isn't whole. Telling a torn end from damage is only tested.
+- A commit that succeeds has added all of its records to the log as one frame, and then synced it.
+- Before a checkpoint replaces the log, it has written every changed page to the page file, and synced that file after the last write.
+- These are proofs about the calls that the program makes. What a crash leaves on the disk is only tested.
 
 ## What's checked at run time
 
 - Log frames and pages have checksums, and each record has one of the page that it should make.
-- The log and the page file have to be from the same store and checkpoint. A page on disk that an image replaces has to be torn, or at a generation that its records cover.
-- A workload recovers from each log that it writes and compares the pages, and at the end compares every key and value with what it put.
+- The log and the page file have to be from the same store and checkpoint. NOTES.md says what gets past that.
+- A workload recovers from each log that it writes and compares that log's pages, and at the end compares every key and value with what it put. It's proved to do the first before each checkpoint that it takes and after its last commit. That the store takes no other checkpoint is only tested.
 
 ## What's only tested
 
 - The B+ tree and the layout of its pages, against plain models, with and without the faults.
-- The framing of the log, and the code that feeds its records to recovery.
+- That stores which the first build wrote (src/golden/stores) still read the same, and that each operation replays a sample to the same bytes as it did then.
+- That a mismatch which wasn't planted gives the warning of `put` and `delete`, and a workload's exit code 4.
+- That damaged files, and files from another store or checkpoint, are refused.
 - That a commit is all or nothing, with a simulated kill, power cut or disk failure at each file operation, and with real kills.
 - That two commands at once act as if one ran after the other.
 - How small the differences, moves and images are, and the report's figures.
