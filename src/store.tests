@@ -183,17 +183,20 @@ test "a power cut at any write keeps every finished commit, and no half of one" 
   expect first == second and finished <= first <= finished + 1
 }
 
-test "a commit that was read back after its sync failed survives a power cut, with the next" {
-  var store = two_pages()
-  synced = io.read("db/log")
-
-  // It spans two blocks, since the next commit would save its last block anyway.
+// The commit spans two blocks, so a failed sync loses one that no later sync saves.
+fn fill_pages(edit store: Store, link: PageNumber) {
   store.commit(
     (edit pager) => for number in 1..=2 {
       cell = Cell { key: "k", value: [u8(7); 3000] }
-      pager.change(u32(number), :format(Header { kind: :leaf, link: 1 }, [cell]))
+      pager.change(u32(number), :format(Header { kind: :leaf, link }, [cell]))
     }
   )
+}
+
+test "a commit that was read back after its sync failed survives a power cut, with the next" {
+  var store = two_pages()
+  synced = io.read("db/log")
+  fill_pages(edit store, 1)
   _ = take store
 
   // This leaves the log as a writer does that's killed just after its sync has failed.
@@ -210,6 +213,18 @@ test "a commit that was read back after its sync failed survives a power cut, wi
   _ = take store
   Disk.restart(each(0..4))
   expect links() == (2, 1)
+}
+
+test "a commit that a reader saw after its sync failed survives a power cut" {
+  var store = two_pages()
+  Disk.failing_syncs = 1
+  Disk.size.answer_next(:failed(:other))
+  expect fill_pages(edit store, 1) fails io.Error { .. }
+  _ = take store
+
+  expect links() == (1, 1)
+  Disk.restart(each(0..4))
+  expect links() == (1, 1)
 }
 
 test "a checkpoint that's tried again after its sync failed saves the new pages" {
