@@ -227,6 +227,23 @@ test "a commit that a reader saw after its sync failed survives a power cut" {
   expect links() == (1, 1)
 }
 
+test "whichever two calls fail a writer, a power cut takes back nothing that was read" {
+  _ = two_pages()
+  first = each(0..120)
+  Disk.failing_calls = [first, each(0..4)]
+  {
+    var store = open("db", log_limit: 0)
+    for link in 1..=2 { fill_pages(edit store, u32(link)) }
+  } catch io.Error(_) {}
+
+  // The choices reach past the writer's last call.
+  expect first < 119 or Disk.failing_calls.size == 2
+  Disk.failing_calls = []
+  seen = links()
+  Disk.restart(each(0..2))
+  expect links() == seen
+}
+
 test "a checkpoint that's tried again after its sync failed saves the new pages" {
   var store = two_pages()
   store.commit((edit pager) => _ = pager.add_page(:format(Header { kind: :leaf, link: 7 }, [])))
