@@ -23,6 +23,7 @@
 - A checkpoint is taken before a commit once the log has reached 8 MiB, or a workload's `--log-limit`.
 - Between descriptions of the same size, the order of choice is image, difference, moves, operation.
 - `put` and `delete` warn on standard error if a description didn't match, and still succeed.
+- What a reader has seen survives a power cut. For that, the first reader after an unfinished commit saves the log afresh. If it can't, for lack of room or permission, it reads anyway, and a commit whose sync failed may yet vanish.
 - A writer waits for every other command on the store, and readers wait for a writer. So don't pipe a long `scan` into writes to the same store.
 - Damage to the log's last commit can't be told from a torn write, so that commit is dropped without a word. Damage to an earlier one is refused, unless it also wipes out that commit's 16-byte head and every later one, or the log was cut short. Then all of those commits are dropped.
 - A log that's restored from an earlier copy is refused if a checkpoint has since used more of it. Otherwise it looks like a store that never had the later commits.

@@ -15,7 +15,7 @@ A key-value store whose log records check themselves. For each change to a page 
     ./selflog checkpoint fruit    # moves them into the page file
     ./selflog check fruit         # verifies the whole tree
 
-A store is a folder with two files, `log` and `pages`. Every command begins by recovering from them.
+A store is a folder with two files, `log` and `pages`. Every command begins by recovering from them. An empty third, `log.unsynced`, marks a commit that may not have reached the disk.
 
 The exit code is 1 for a key that `get` doesn't find, 2 for a wrong command line or a failed file operation, 3 for a damaged store, and 4 if a workload finds a bug that wasn't planted.
 
@@ -93,5 +93,6 @@ Files:
 - That a mismatch which wasn't planted gives the warning of `put` and `delete`, and a workload's exit code 4.
 - That damaged files, and files from another store or checkpoint, are refused.
 - That a commit is all or nothing, with a simulated kill, power cut or disk failure at each file operation, and with real kills.
+- That a power cut doesn't take back what a reader has seen, even after a failed sync.
 - That two commands at once act as if one ran after the other.
 - How small the differences, moves and images are, and the report's figures.

@@ -32,13 +32,36 @@ pub type Store {
 
 pub fn snapshot(folder: Path) -> Snapshot {
   lock = lock_folder(folder, shared: true)
-  log = log_format.parse(read_log(folder) else fail NoStore {})
+  saved = read_log(folder) else fail NoStore {}
+  log = log_format.parse(saved)
   pager = Pager.recover(PageFile.open("{folder}/pages"), log)
-
-  // A writer may have been killed just before its sync, and a power cut mustn't take back what a
-  // reader has seen. A disk that can't be written has nothing to sync.
-  io.sync("{folder}/log") catch io.Error { reason: :read_only | :unsupported, .. } {}
+  make_log_durable(folder, saved)
   Snapshot { lock, log, pager }
+}
+
+// A writer may have stopped before its sync had succeeded, and a power cut mustn't take back what a
+// reader has seen. Readers that do this at the same time all save the same bytes.
+fn make_log_durable(folder: Path, saved: [u8]) {
+  // No sync saves what an earlier one has lost, but a new copy does. Reading has to go on even
+  // where none can be made.
+  if io.exists(unsynced_mark(folder)) {
+    {
+      io.save("{folder}/log", saved)
+      return remove_unsynced_mark(folder)
+    } catch io.Error { reason: :read_only | :denied | :full, .. } {}
+  }
+
+  // Earlier builds left no mark. A disk that can't be written has nothing to sync.
+  io.sync("{folder}/log") catch io.Error { reason: :read_only | :unsupported, .. } {}
+}
+
+// This empty file is there from before a commit is written until its sync has succeeded. It needn't
+// outlast a power cut, since all that can be read after one is on the disk.
+fn unsynced_mark(folder: Path) -> Path { "{folder}/log.unsynced" }
+
+// A mark that's left behind only costs a reader a needless copy of the log.
+fn remove_unsynced_mark(folder: Path) {
+  io.remove(unsynced_mark(folder), durable: false) catch io.Error(_) {}
 }
 
 // The store takes a checkpoint whenever its log reaches `log_limit`.
@@ -112,8 +135,10 @@ pub fn Store.commit<E>(edit self, work: fn(edit Pager) fails E) {
   work(edit @pager)
   commit = @pager.take_commit()
   if not commit.records.is_empty() {
+    _ = io.open_to_write(unsynced_mark(@folder), durable: false)
     @log.add(log_format.frame(@header, @log.size, commit))
     @log.sync()
+    remove_unsynced_mark(@folder)
   }
 
   @has_failed = false

@@ -244,6 +244,28 @@ test "whichever two calls fail a writer, a power cut takes back nothing that was
   expect links() == seen
 }
 
+test "a store can be read on the full disk that failed a commit" {
+  var store = two_pages()
+  Disk.free_bytes = 0
+  expect fill_pages(edit store, 1) fails io.Error { reason: :full, .. }
+  _ = take store
+  expect links() == (0, 0)
+}
+
+test "a reader copies the log only after a commit that failed, and only once" {
+  var store = two_pages()
+  has_failed = each(false, true)
+  Disk.failing_syncs = Int(has_failed)
+  fill_pages(edit store, 1) catch io.Error(_) {}
+  _ = take store
+
+  for is_first in [true, false] {
+    before = io.stat("db/log")?.inode
+    _ = links()
+    expect (io.stat("db/log")?.inode != before) == (has_failed and is_first)
+  }
+}
+
 test "a checkpoint that's tried again after its sync failed saves the new pages" {
   var store = two_pages()
   store.commit((edit pager) => _ = pager.add_page(:format(Header { kind: :leaf, link: 7 }, [])))
