@@ -2,7 +2,7 @@
 
 import cli
 import io
-import system
+import system { raw_name_bytes }
 import ./audit
 import ./page { Damaged, Malformed }
 import ./pager { OutOfPages, Pager }
@@ -33,7 +33,9 @@ type Command =
 
 Command is cli.Cli
 
-type Key = Text where it.size <= tree.max_key_size, "can't be longer than 1,000 bytes"
+// An argument's Text has escapes for bytes that aren't UTF-8, so it's never stored as it is.
+type Key = Text
+  where raw_name_bytes(it).size <= tree.max_key_size, "can't be longer than 1,000 bytes"
 
 data NoSuchKey {}
 
@@ -41,16 +43,19 @@ fn run(command: Command) {
   match command {
     :put(folder, key, value) => {
       var opened = store.open_or_create(folder.path())
-      opened.commit((edit pager) => tree.put(edit pager, key, value))
+      opened.commit(
+        (edit pager) => tree.put(edit pager, raw_name_bytes(key), raw_name_bytes(value))
+      )
       warn_of_mismatches(opened.pager.tally)
     }
     :get(folder, key) => {
-      value = tree.get(store.snapshot(folder.path()).pager, key) else fail NoSuchKey {}
+      value = tree.get(store.snapshot(folder.path()).pager, raw_name_bytes(key))
+        else fail NoSuchKey {}
       io.write_stdout(value + ['\n'])
     }
     :delete(folder, key) => {
       var opened = store.open(folder.path())
-      opened.commit((edit pager) => _ = tree.delete(edit pager, key))
+      opened.commit((edit pager) => _ = tree.delete(edit pager, raw_name_bytes(key)))
       warn_of_mismatches(opened.pager.tally)
     }
     :scan(folder) => {
