@@ -1,3 +1,4 @@
+import file_details
 import system { FakeDisk }
 import ./logger { Logger, Version }
 import ./node { Cell, Header }
@@ -264,6 +265,18 @@ test "a reader copies the log only after a commit that failed, and only once" {
     _ = links()
     expect (io.stat("db/log")?.inode != before) == (has_failed and is_first)
   }
+}
+
+// The mode stands for a file of another user's, such as one that a run under sudo left.
+test "a failed commit's mark doesn't stop a writer that may not write to it" {
+  var store = two_pages()
+  Disk.failing_syncs = 1
+  expect set_links(edit store, 1) fails io.Error { .. }
+  _ = take store
+
+  file_details.chmod("db/log.unsynced", 0o444)
+  advance(2)
+  expect links() == (2, 2)
 }
 
 test "a checkpoint that's tried again after its sync failed saves the new pages" {
