@@ -228,7 +228,8 @@ test "a commit that a reader saw after its sync failed survives a power cut" {
   expect links() == (1, 1)
 }
 
-test "whichever two calls fail a writer, a power cut takes back nothing that was read" {
+// Fails each file call of an open, two commits and a checkpoint, along with each of the next few.
+fn fail_writer_twice() {
   _ = two_pages()
   first = each(0..120)
   Disk.failing_calls = [first, each(0..4)]
@@ -240,9 +241,23 @@ test "whichever two calls fail a writer, a power cut takes back nothing that was
   // The choices reach past the writer's last call.
   expect first < 119 or Disk.failing_calls.size == 2
   Disk.failing_calls = []
+}
+
+test "whichever two calls fail a writer, a power cut takes back nothing that was read" {
+  fail_writer_twice()
   seen = links()
   Disk.restart(each(0..2))
   expect links() == seen
+}
+
+test "whichever two calls fail a writer, the next needs no access to the files that it left" {
+  fail_writer_twice()
+  for name in io.list_names("db") {
+    if name != "log" and name != "pages" { file_details.chmod("db/{name}", 0) }
+  }
+
+  advance(3)
+  expect links() == (3, 3)
 }
 
 test "a store can be read on the full disk that failed a commit" {
