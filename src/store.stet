@@ -90,6 +90,9 @@ fn resume(take lock: io.Lock, folder: Path, saved: [u8], log_limit: Size) -> Sto
   // Saving the log afresh drops a torn end. It also makes every commit that was just read durable,
   // which no sync does for one whose writer was killed after its own sync had failed.
   log = start_log(folder, saved[..contents.end])
+
+  // An earlier writer's mark has now done its job, and may be a file that this user can't open.
+  remove_unsynced_mark(folder)
   Store { lock, folder, header: contents.header, log, log_limit, pager }
 }
 
