@@ -78,6 +78,7 @@ Files:
 - A commit's records, a log's header, a frame and a page's block each read back as they were written. A log that's accepted gives the commits of its frames in order, up to the first that isn't whole. Telling a torn end from damage is only tested.
 - A commit that succeeds has added all of its records to the log as one frame, and then synced it.
 - Before a checkpoint replaces the log, it has written every changed page to the page file, and synced that file after the last write.
+- A command takes a lock before it reads either file. That it's the right lock, and is held to the end, is only tested.
 - These are proofs about the calls that the program makes. What a crash leaves on the disk is only tested.
 
 ## What's checked at run time

@@ -19,6 +19,10 @@ claim never uses Pager.write_checkpoint except [Store.checkpoint]
 // A log is only ever replaced durably.
 claim before io.save(_, _, durable) { durable }
 
+// A log that was read before the lock could lack a commit, and saving it afresh would lose that.
+claim before io.read(_, _) { io.lock returned _ }
+claim before io.open(_) { io.lock returned _ }
+
 // A key-value store whose log records are replayed, and compared with the page, before they're
 // committed.
 type Command =

@@ -192,6 +192,14 @@ test "two commands at once act as if one ran after the other" (
   with_store(() => check_concurrent(first.arguments, second.arguments, reads: ["scan db"]))
 }
 
+test "a reader that saves the log afresh loses nothing of a command beside it" with scenarios {
+  second = each(StoreCommand.all)
+  with_store(() => {
+    write_file("db/log.unsynced", "")
+    check_concurrent("scan db", second.arguments, reads: ["scan db"])
+  })
+}
+
 test "two commands that each create the store act as if one ran after the other" with scenarios {
   second = each("put db b 2", "workload db --operations 5")
   with_tool(() => check_concurrent("put db a 1", second, reads: ["scan db"]))
