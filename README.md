@@ -79,6 +79,7 @@ Files:
 - A commit that succeeds has added all of its records to the log as one frame, and then synced it.
 - Before a checkpoint replaces the log, it has written every changed page to the page file, and synced that file after the last write.
 - A command takes a lock before it reads either file. That it's the right lock, and is held to the end, is only tested.
+- Opening a store doesn't save its log afresh until recovery has accepted it. That a refused store is left alone in every other way is only tested.
 - These are proofs about the calls that the program makes. What a crash leaves on the disk is only tested.
 
 ## What's checked at run time

@@ -108,6 +108,19 @@ test "an earlier copy of the log is refused once a checkpoint has used more of i
   })
 }
 
+test "no command changes a store that recovery refuses, even to drop a torn end" with scenarios {
+  command = each(StoreCommand.all)
+  with_store(() => {
+    (log, pages) = (file_bytes("db/log") + "torn".bytes, file_bytes("db/pages")[..5000].list())
+    write_file("db/log", log)
+    write_file("db/pages", pages)
+    write_file("db/log.unsynced", "")
+    expect run_command(command.arguments)
+      == failure(3, "the store is damaged: the page file is missing or too short")
+    expect file_bytes("db/log") == log and file_bytes("db/pages") == pages
+  })
+}
+
 test "a page that was logged correctly, but isn't a node, is reported as damage" with scenarios {
   with_tool(() => {
     var changes = Logger.new()

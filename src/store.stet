@@ -31,6 +31,9 @@ pub type Store {
 }
 
 pub fn snapshot(folder: Path) -> Snapshot {
+  // A log that recovery refuses is left as it was, since someone may yet rescue what's in it.
+  claim before io.save(_, _, _) { Pager.recover returned _ }
+
   lock = lock_folder(folder, shared: true)
   saved = read_log(folder) else fail NoStore {}
   log = log_format.parse(saved)
@@ -84,6 +87,8 @@ pub fn open_or_create(folder: Path, log_limit: Size = default_log_limit) -> Stor
 }
 
 fn resume(take lock: io.Lock, folder: Path, saved: [u8], log_limit: Size) -> Store {
+  claim before io.save(_, _, _) { Pager.recover returned _ }
+
   contents = log_format.parse(saved)
   pager = Pager.recover(PageFile.open("{folder}/pages"), contents)
 
