@@ -34,10 +34,10 @@ pub fn LogHeader.encode(self) -> List<u8> {
 
 // Returns the frame that holds a commit at offset `at` of the log.
 pub fn frame(header: LogHeader, at: Size, commit: Commit) -> List<u8> {
-  // Wherever it's put in a log, and whatever follows it, it reads back there. No commit is empty,
-  // or comes near 2^48 bytes.
+  // Wherever it's put in a log, and whatever follows it, it reads back there. No commit's
+  // encoding is empty, or comes near 2^48 bytes.
   claim every log: List<u8> {
-    if appears_at(log, result, at) and frame_head_size < result.size < 1 << 48 {
+    if appears_at(log, result, at) and 0 < commit.encode().size < 1 << 48 {
       payload_at(log, header, at) is some(found)
         and found.size == result.size - frame_head_size
         and logger.decode_commit(found) == commit

@@ -155,7 +155,7 @@ fn Pager.recover_record(edit self, record: Record) {
 pub fn Pager.read(self, number: PageNumber) -> Page { @version(number).page }
 
 pub fn Pager.version(self, number: PageNumber) -> Version {
-  // It's the page's latest change, or else what a block with the right checksum holds.
+  // It's the page's latest change, or else what the page file gave for it.
   claim if succeeds {
     match @logger.changed.get(number) {
       some(latest) => result == latest

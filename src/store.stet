@@ -119,6 +119,7 @@ pub fn Store.recover_again(self) -> Pager {
 pub fn Store.commit<E>(edit self, work: fn(edit Pager) fails E) {
   require not @has_failed
 
+  claim if succeeds { Pager.take_commit returned _ } except [work]
   claim if succeeds {
     after io.Appender.add(_, _) returned _ { io.Appender.sync returned _ }
   } except [work]
