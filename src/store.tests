@@ -268,6 +268,32 @@ test "a store can be read on the full disk that failed a commit" {
   expect links() == (0, 0)
 }
 
+type NoCopy = no_mark | full_disk | protected_folder | protected_log
+
+test "a reader that makes no copy still syncs the commit of a writer that was killed" {
+  var store = two_pages()
+  synced = io.read("db/log")
+  fill_pages(edit store, 1)
+  _ = take store
+
+  // This leaves the log as a writer does that's killed just before its sync.
+  frame = io.read("db/log")[synced.size..].list()
+  io.save("db/log", synced)
+  io.save("db/log.unsynced", "")
+  io.open_to_write("db/log").write_at(synced.size, frame)
+
+  match each(NoCopy.all) {
+    :no_mark => io.remove("db/log.unsynced")  // Earlier builds left none.
+    :full_disk => Disk.free_bytes = 0
+    :protected_folder => file_details.chmod("db", 0o555)
+    :protected_log => file_details.chmod("db/log", 0o444)
+  }
+
+  expect links() == (1, 1)
+  Disk.restart(each(0..4))
+  expect links() == (1, 1)
+}
+
 test "a reader copies the log only after a commit that failed, and only once" {
   var store = two_pages()
   has_failed = each(false, true)
