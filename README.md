@@ -93,8 +93,9 @@ Files:
 - The B+ tree and the layout of its pages, against plain models, with and without the faults.
 - That stores which the first build wrote (src/golden/stores) still read the same, and that each operation replays a sample to the same bytes as it did then.
 - That a mismatch which wasn't planted gives the warning of `put` and `delete`, and a workload's exit code 4.
-- That damaged files, and files from another store or checkpoint, are refused.
+- That damaged files, and files from another store or checkpoint, are refused, apart from the cases in NOTES.md.
 - That a commit is all or nothing, with a simulated kill, power cut or disk failure at each file operation, and with real kills.
 - That a power cut doesn't take back what a reader has seen, even after a failed sync.
+- That keys and values are stored as they were typed, even if they aren't UTF-8.
 - That two commands at once act as if one ran after the other.
 - How small the differences, moves and images are, and the report's figures.
