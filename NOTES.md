@@ -1,15 +1,12 @@
 # Notes
 
 ## Open questions
-- **What is a page's generation?** SPEC.md doesn't say whether it counts changes or reuses of a page. Here it counts every logged change, and goes on counting when a page is freed and reused, which covers both readings.
-- **What should happen when an operation's record doesn't replay correctly?** Here the change still commits, under the smallest description that does, and the mismatch is reported. The page that the tree made is taken to be the right one.
 - **Is rule 7 worth a new format?** Nothing says what a page with no record in the log should hold, so any intact block with its number is read as data, and `check` may call the store sound. The log's header could list each page's checksum, which would catch all of these, but earlier builds couldn't read such a store:
   - an older copy of the page, as after a write that the disk lost
   - the same page of another store
   - the page file of a copy of this store, such as a backup, if both have since had changes of their own and as many checkpoints
   - a page file from another store or checkpoint whose label (block 0) is damaged too, since that looks like a checkpoint that was cut short
 - **Should the user be told when the end of the log is dropped?** After a crash that's normal, so nothing is said. But if damage caused it, a finished commit is lost, `check` says "sound", and the next writer erases the remains. A warning needs no new format, but would also follow harmless crashes. Telling the two apart needs one, and a second sync for each commit.
-- **Does rule 8 cover keys that aren't UTF-8?** Earlier builds stored each such byte as four others. Those entries are unchanged, but now go by the bytes that `scan` shows, and not by those that were typed. Trying both spellings would find them, but would confuse two different keys.
 
 ## Rules that must always hold
 1. A record is logged only if replaying it reproduces the new page byte for byte.
@@ -22,8 +19,10 @@
 8. A store that an earlier build wrote reads the same in every later one.
 
 ## Other rules
+- A page's generation counts every logged change, and goes on counting when the page is freed and reused.
+- A change whose operation record doesn't replay correctly still commits, under the smallest description that does, and the mismatch is reported. The page that the tree made is taken to be the right one.
 - A key has at most 1,000 bytes, so that a node always holds four. A value has no limit. Either may be empty.
-- Keys and values are the bytes that were typed, UTF-8 or not.
+- Keys and values are the bytes that were typed, UTF-8 or not. A key that an earlier build stored with escapes goes by the bytes that `scan` shows.
 - A key or a value that starts with a dash has to follow `--`, unless it looks like a negative number. Without that, `put db k -h` prints the help, stores nothing and exits with 0.
 - `put` creates its store if there's none, and `workload` refuses one that exists. A crash during either can leave an empty store.
 - Deleting a key that isn't there succeeds. Freed pages are reused, but the page file never shrinks.
