@@ -56,6 +56,44 @@ test "a key may have 1,000 bytes, and no more" with scenarios {
   })
 }
 
+const misplaced_help = "put -- before a key or a value that starts with a dash (see --help)"
+
+test "a help option after the store is a wrong command line" with scenarios {
+  command = each(
+    "put db a -h",
+    "put db --help 1",
+    "put db a 3 -h",
+    "put db -h -- 1",
+    "put db -x -h",
+    "put -h db a -h",
+    "put new a -h",
+    "get db -h",
+    "delete db a --help",
+  )
+
+  with_store(() => {
+    log = file_bytes("db/log")
+    expect run_command(command) == failure(2, misplaced_help)
+    expect file_bytes("db/log") == log and read_file_bytes("new/log") is none
+    expect succeed("get db a") == "1\n"
+  })
+}
+
+test "a help option is a key or a value after --, and asks for help elsewhere" with scenarios {
+  option = each("-h", "--help")
+  with_store(() => {
+    for command in ["", "put", "get", "delete", "scan db", "workload db"] {
+      expect succeed("{command} {option}").starts_with("usage: selflog")
+    }
+
+    expect succeed("put {option} db a 3").starts_with("usage: selflog put")
+    expect succeed("put db -- {option} {option}") == ""
+    expect succeed("get db -- {option}") == "{option}\n"
+    expect succeed("delete -- db {option}") == ""
+    expect succeed("scan db") == "a\t1\nb\t2\n"
+  })
+}
+
 test "only put creates a store" with scenarios {
   with_tool(() => {
     command = each("get db a", "delete db a", "scan db", "checkpoint db", "check db", "log db")
