@@ -94,6 +94,27 @@ test "a help option is a key or a value after --, and asks for help elsewhere" w
   })
 }
 
+test "whatever a key or a value looks like, a command does its job or refuses it" with scenarios {
+  word = "{each("", "-", "--")}{each("", "h", "help", "version", "5")}{each("", "h", "=")}"
+  (key, command, stdout, entries) = each(
+    (word, "put db '{word}' 2", "", "{word}\t2\n"),
+    ("a", "put db a '{word}'", "", "a\t{word}\n"),
+    (word, "get db '{word}'", "1\n", "{word}\t1\n"),
+    (word, "delete db '{word}'", "", ""),
+  )
+
+  with_tool(() => {
+    _ = succeed("put db -- '{key}' 1")
+    outcome = run_command(command)
+    if outcome.exit_code == 0 {
+      expect outcome.stdout == stdout and succeed("scan db") == entries
+    } else {
+      expect word.starts_with("-")
+      expect outcome.exit_code == 2 and outcome.stdout == "" and succeed("scan db") == "{key}\t1\n"
+    }
+  })
+}
+
 test "only put creates a store" with scenarios {
   with_tool(() => {
     command = each("get db a", "delete db a", "scan db", "checkpoint db", "check db", "log db")
