@@ -23,7 +23,7 @@
 - A change whose operation record doesn't replay correctly still commits, under the smallest description that does, and the mismatch is reported. The page that the tree made is taken to be the right one.
 - A key has at most 1,000 bytes, so that a node always holds four. A value has no limit. Either may be empty.
 - Keys and values are the bytes that were typed, UTF-8 or not. A key that an earlier build stored with escapes goes by the bytes that `scan` shows.
-- A key or a value that starts with a dash has to follow `--`, unless it looks like a negative number. Without that, `put db k -h` prints the help, stores nothing and exits with 0.
+- A key or a value that starts with a dash has to follow `--`, unless it looks like a negative number. Without that it's a wrong command line, even if it's `-h` or `--help`: `put`, `get` and `delete` print their help only if it's asked for before STORE, and not after.
 - `put` creates its store if there's none, and `workload` refuses one that exists. A crash during either can leave an empty store.
 - Deleting a key that isn't there succeeds. Freed pages are reused, but the page file never shrinks.
 - `scan` writes a backslash, a control character or a byte that isn't UTF-8 as `\xNN`. `get` prints the value as it is, and a newline.

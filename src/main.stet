@@ -43,6 +43,28 @@ type Key = Text
 
 data NoSuchKey {}
 
+fn read_command() -> Command {
+  if has_misplaced_help(Env.args().map(word => "{word}")) {
+    fail cli.invalid("selflog", "put -- before a key or a value that starts with a dash")
+  }
+
+  cli.read<Command>("selflog")
+}
+
+// Where a key or a value goes, printing the help and exiting with 0 would pass for success.
+fn has_misplaced_help(words: [Text]) -> Bool {
+  ["put" | "get" | "delete", ..] = words else return false
+  rest = words[1..].split_where(word => word == "--")[0]
+  store_at = rest.find_where(word => not is_help_option(word)) else return false
+  rest[store_at..].any(word => is_help_option(word))
+}
+
+// std/cli takes -hh for -h given twice.
+fn is_help_option(word: Str) -> Bool {
+  word == "--help"
+    or (word.strip_prefix("-h") is some(rest) and rest.bytes.all(byte => byte == 'h'))
+}
+
 fn run(command: Command) {
   match command {
     :put(folder, key, value) => {
@@ -92,7 +114,7 @@ fn complain(exit_code: u8, message: Str) -> u8 {
 }
 
 fn main() -> u8 {
-  command = cli.read<Command>("selflog") catch e { return cli.report(e) }
+  command = read_command() catch e { return cli.report(e) }
   run(command) catch failure {
     return match failure {
       NoSuchKey(_) => complain(1, "no such key")
