@@ -167,6 +167,38 @@ test "an earlier copy of the log is refused once a checkpoint has used more of i
   })
 }
 
+fn dropped_from(byte: Size) -> Text {
+  "selflog: warning: dropped the log's end from byte {byte}, so a commit may be lost\n"
+}
+
+test "a commit that has lost its last byte is dropped with a warning" with scenarios {
+  with_tool(() => {
+    _ = succeed("put a k old")
+    stderr = dropped_from(file_bytes("a/log").size)
+    _ = succeed("put a k new")
+    log = file_bytes("a/log")
+    write_file("a/log", log[..log.size - 1])
+
+    expect run_command("get a k") == CommandResult { stdout: "old\n", stderr }
+    expect run_command("check a")
+      == CommandResult { stdout: "sound: 1 key, 1 level, 2 pages (0 free)\n", stderr }
+    expect run_command("put a k newer") == CommandResult { stderr }
+    expect succeed("get a k") == "newer\n"
+  })
+}
+
+test "an earlier build's log gives the warning too, even if it has no whole commit" with scenarios {
+  with_tool(() => {
+    write_file("t/log", concat(["selflog1store345", [1], [u8(0); 11], "eSFXtorn"]))
+    stderr = dropped_from(32)
+    expect run_command("scan t") == CommandResult { stderr }
+    expect run_command("get t k")
+      == CommandResult { exit_code: 1, stderr: "{stderr}selflog: no such key\n" }
+    expect run_command("put t -- k -h") == CommandResult { stderr }
+    expect succeed("get t k") == "-h\n"
+  })
+}
+
 test "no command changes a store that recovery refuses, even to drop a torn end" with scenarios {
   command = each(StoreCommand.all)
   with_store(() => {
