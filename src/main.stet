@@ -4,6 +4,7 @@ import cli
 import io
 import system { raw_name_bytes }
 import ./audit
+import ./log_format
 import ./page { Damaged, Malformed }
 import ./pager { OutOfPages, Pager }
 import ./report
@@ -18,6 +19,11 @@ claim never uses Pager.write_checkpoint except [Store.checkpoint]
 
 // A log is only ever replaced durably.
 claim before io.save(_, _, durable) { durable }
+
+// No log is replaced until the user has been warned of any end that was left out in reading it.
+claim before io.save(_, _, _) {
+  after log_format.parse(saved) returned log { log.end == saved.size or io.print_error called }
+}
 
 // A log that was read before the lock could lack a commit, and saving it afresh would lose that.
 claim before io.read(_, _) { io.lock returned _ }

@@ -199,6 +199,53 @@ test "an earlier build's log gives the warning too, even if it has no whole comm
   })
 }
 
+test "every command warns once of a dropped end, until a writer has cut it off" with scenarios {
+  (command, is_writer) = each(
+    ("get db a", false),
+    ("get db c", false),
+    ("scan db", false),
+    ("check db", false),
+    ("log db", false),
+    ("put db a 3", true),
+    ("delete db z", true),
+    ("checkpoint db", true),
+  )
+
+  with_store(() => {
+    (kept, pages) = (file_bytes("db/log"), file_bytes("db/pages"))
+    _ = succeed("put db c 3")
+    var end = file_bytes("db/log")[kept.size..].list()
+    match each(0..5) {
+      0 => end.truncate(1)
+      1 => end.truncate(end.size - 1)
+      2 => end[0] ^= 1
+      3 => end[end.size - 1] ^= 1
+      else => end.fill(0)
+    }
+
+    write_file("db/log", kept)
+    usual = run_command(command)
+    expect not usual.stderr.contains("warning")
+
+    write_file("db/log", kept + end)
+    write_file("db/pages", pages)
+    if each(false, true) { write_file("db/log.unsynced", "") }
+    warning = dropped_from(kept.size)
+    expect run_command(command) == CommandResult { ..usual, stderr: warning + usual.stderr }
+    expect run_command("scan db").stderr == if is_writer { "" } else { warning }
+  })
+}
+
+test "whatever fails, a writer doesn't cut off the log's end until it has warned" with scenarios {
+  with_store(() => {
+    kept = file_bytes("db/log")
+    torn = kept + "torn".bytes
+    write_file("db/log", torn)
+    outcome = simulate(() => run_command("put db a 3"))
+    expect file_bytes("db/log") == torn or outcome.stderr.starts_with(dropped_from(kept.size))
+  })
+}
+
 test "no command changes a store that recovery refuses, even to drop a torn end" with scenarios {
   command = each(StoreCommand.all)
   with_store(() => {
