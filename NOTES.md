@@ -1,12 +1,12 @@
 # Notes
 
 ## Open questions
+- **Should a writer go on if it can't print the warning of a dropped end?** The warning isn't meant to change an exit code, but rule 9 has to hold. Here rule 9 wins, and the writer stops.
 - **Is rule 7 worth a new format?** Nothing says what a page with no record in the log should hold, so any intact block with its number is read as data, and `check` may call the store sound. The log's header could list each page's checksum, which would catch all of these, but earlier builds couldn't read such a store:
   - an older copy of the page, as after a write that the disk lost
   - the same page of another store
   - the page file of a copy of this store, such as a backup, if both have since had changes of their own and as many checkpoints
   - a page file from another store or checkpoint whose label (block 0) is damaged too, since that looks like a checkpoint that was cut short
-- **Should the user be told when the end of the log is dropped?** After a crash that's normal, so nothing is said. But if damage caused it, a finished commit is lost, `check` says "sound", and the next writer erases the remains. A warning needs no new format, but would also follow harmless crashes. Telling the two apart needs one, and a second sync for each commit.
 
 ## Rules that must always hold
 1. A record is logged only if replaying it reproduces the new page byte for byte.
@@ -17,6 +17,7 @@
 6. A key reads back with the last value that was put, whichever operations are faulty.
 7. Damaged or mismatched files are refused, and never read as data. The open questions say where today's format falls short.
 8. A store that an earlier build wrote reads the same in every later one.
+9. No bytes of a log are dropped without a warning.
 
 ## Other rules
 - A page's generation counts every logged change, and goes on counting when the page is freed and reused.
@@ -32,5 +33,6 @@
 - `put` and `delete` warn on standard error if a description didn't match, and still succeed.
 - What a reader has seen survives a power cut. For that, the first reader after an unfinished commit saves the log afresh. If it can't, for lack of room or permission, it reads anyway, and a commit whose sync failed may yet vanish.
 - A writer waits for every other command on the store, and readers wait for a writer. So don't pipe a long `scan` into writes to the same store.
-- Damage to the log's last commit can't be told from a torn write, so that commit is dropped without a word. Damage to an earlier one is refused, unless it also wipes out that commit's 16-byte head and every later one, or the log was cut short. Then all of those commits are dropped.
+- Damage to the log's last commit can't be told from a torn write, so that commit is dropped, with the warning. Damage to an earlier one is refused, unless it also wipes out that commit's 16-byte head and every later one, or the log was cut short. Then all of those commits are dropped, with one warning.
+- A writer that can't print that warning, as when standard error is on a full disk, changes nothing and exits with 2. A reader goes on.
 - A log that's restored from an earlier copy is refused if a checkpoint has since used more of it. Otherwise it looks like a store that never had the later commits.

@@ -19,6 +19,16 @@ A store is a folder with two files, `log` and `pages`. Every command begins by r
 
 The exit code is 1 for a key that `get` doesn't find, 2 for a wrong command line or a failed file operation, 3 for a damaged store, and 4 if a workload finds a bug that wasn't planted.
 
+## A log with a broken end
+
+If the log ends in something that isn't a whole commit, a command that accepts the store drops that end, and prints this once on standard error. N is the size of the part that's kept. The output and the exit code are as usual.
+
+    selflog: warning: dropped the log's end from byte N, so a commit may be lost
+
+A crash during a commit can cause that, and then nothing finished is lost. So can damage to a finished commit, and the two look the same. Readers go on warning until a writer, which warns too, has cut the end off, so copy the log first if you want the remains.
+
+A log that ends exactly after its header or a commit gives no warning, even if it once had more.
+
 ## Workloads
 
 `workload` fills a new store with made-up puts and deletes. Each of the tree's eight page operations has a deliberately faulty replay, which `--fault NAME` turns on, or `--all-faults` for all of them. `./selflog workload --help` lists the patterns and sizes.

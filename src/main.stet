@@ -20,10 +20,15 @@ claim never uses Pager.write_checkpoint except [Store.checkpoint]
 // A log is only ever replaced durably.
 claim before io.save(_, _, durable) { durable }
 
-// No log is replaced until the user has been warned of any end that was left out in reading it.
-claim before io.save(_, _, _) {
-  after log_format.parse(saved) returned log { log.end == saved.size or io.print_error called }
+// An end that was left out in reading a log stays in the file until a warning has been printed.
+claim before io.save(_, kept, _) {
+  after log_format.parse(saved) returned log {
+    log.end == saved.size or kept == saved or Stderr.write returned :done
+  }
 }
+
+// A reader can't leave it out in silence either.
+claim never uses log_format.parse except [store.recover]
 
 // A log that was read before the lock could lack a commit, and saving it afresh would lose that.
 claim before io.read(_, _) { io.lock returned _ }

@@ -34,12 +34,35 @@ pub fn snapshot(folder: Path) -> Snapshot {
   // A log that recovery refuses is left as it was, since someone may yet rescue what's in it.
   claim before io.save(_, _, _) { Pager.recover returned _ }
 
+  // A reader never cuts off the log's end.
+  claim before io.save(_, kept, _) {
+    every log_format.parse(found) returned _ { kept == found }
+  }
+
   lock = lock_folder(folder, shared: true)
   saved = read_log(folder) else fail NoStore {}
-  log = log_format.parse(saved)
-  pager = Pager.recover(PageFile.open("{folder}/pages"), log)
+  (log, pager) = recover(folder, saved, is_writer: false)
   make_log_durable(folder, saved)
   Snapshot { lock, log, pager }
+}
+
+// The warning is printed here, and not when the command is done, since a writer may fail or be
+// killed once it has cut the log's end off.
+fn recover(folder: Path, saved: [u8], is_writer: Bool) -> (LogContents, Pager) {
+  claim if succeeds { Stderr.write.calls.size == Int(result.0.end != saved.size) }
+
+  log = log_format.parse(saved)
+  pager = Pager.recover(PageFile.open("{folder}/pages"), log)
+  if log.end < saved.size {
+    printed = Stderr.write(
+      "selflog: warning: dropped the log's end from byte {log.end}, so a commit may be lost\n"
+    )
+
+    // A reader leaves the end where it is, so the next command will warn.
+    if is_writer and printed is :failed(reason) { fail io.error("{folder}/log", reason) }
+  }
+
+  (log, pager)
 }
 
 // A writer may have stopped before its sync had succeeded, and a power cut mustn't take back what a
@@ -88,9 +111,13 @@ pub fn open_or_create(folder: Path, log_limit: Size = default_log_limit) -> Stor
 
 fn resume(take lock: io.Lock, folder: Path, saved: [u8], log_limit: Size) -> Store {
   claim before io.save(_, _, _) { Pager.recover returned _ }
+  claim before io.save(_, _, _) {
+    after log_format.parse(found) returned log {
+      log.end == found.size or Stderr.write returned :done
+    }
+  }
 
-  contents = log_format.parse(saved)
-  pager = Pager.recover(PageFile.open("{folder}/pages"), contents)
+  (contents, pager) = recover(folder, saved, is_writer: true)
 
   // Saving the log afresh drops a torn end. It also makes every commit that was just read durable,
   // which no sync does for one whose writer was killed after its own sync had failed.
@@ -111,8 +138,8 @@ pub fn Store.is_log_full(self) -> Bool {
 
 // Returns the pages that recovery would find in the files now.
 pub fn Store.recover_again(self) -> Pager {
-  log = log_format.parse(io.read("{@folder}/log"))
-  Pager.recover(PageFile.open("{@folder}/pages"), log)
+  (_, pager) = recover(@folder, io.read("{@folder}/log"), is_writer: true)
+  pager
 }
 
 // Makes all of the changes that `work` makes, or none. They're durable when this returns.

@@ -268,6 +268,17 @@ test "a store can be read on the full disk that failed a commit" {
   expect links() == (0, 0)
 }
 
+test "a warning that can't be printed stops a writer, and not a reader" {
+  _ = two_pages()
+  torn = io.read("db/log") + "torn".bytes
+  io.save("db/log", torn)
+
+  Stderr.write.answer_next(:failed(:full))
+  expect open("db") fails io.Error { reason: :full, .. }
+  Stderr.write.answer_next(:failed(:full))
+  expect links() == (0, 0) and io.read("db/log") == torn
+}
+
 type NoCopy = no_mark | full_disk | protected_folder | protected_log
 
 test "a reader that makes no copy still syncs the commit of a writer that was killed" {
