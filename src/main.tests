@@ -125,9 +125,7 @@ test "only put creates a store" with scenarios {
 test "check counts a sound store, and reports a corrupt page" with scenarios {
   with_store(() => {
     expect succeed("check db") == "sound: 2 keys, 1 level, 2 pages (0 free)\n"
-    var pages = file_bytes("db/pages")
-    pages[5000] ^= 1
-    write_file("db/pages", pages)
+    flip_bit("db/pages", 5000)
     expect run_command("check db") == failure(3, "the store is damaged: page 1 is corrupt")
   })
 }
@@ -154,6 +152,60 @@ test "a file from another store is refused" with scenarios {
     write_file("db/{name}", file_bytes("other/{name}"))
     expect run_command(each("scan db", "put db c 3"))
       == failure(3, "the store is damaged: the log and the page file are from different stores")
+  })
+}
+
+fn save(folder: Str, value: Str) {
+  for command in ["put {folder} k {value}", "checkpoint {folder}"] { _ = succeed(command) }
+}
+
+fn copy_store(from: Str, to: Str) {
+  for name in ["log", "pages"] { write_file("{to}/{name}", file_bytes("{from}/{name}")) }
+}
+
+// Returns whether that changed anything.
+fn copy_block(from: Str, to: Str, number: Size) -> Bool {
+  at = number * 4096
+  original = file_bytes("{to}/pages")
+  pages = concat([original[..at], file_bytes("{from}/pages")[at..at + 4096], original[at + 4096..]])
+  write_file("{to}/pages", pages)
+  pages != original
+}
+
+fn flip_bit(path: Str, at: Size) {
+  var contents = file_bytes(path)
+  contents[at] ^= 1
+  write_file(path, contents)
+}
+
+fn wrong_page(number: Size) -> CommandResult {
+  failure(3, "the store is damaged: page {number} isn't the one that this store last wrote")
+}
+
+type Mixup = older_block | foreign_block | foreign_file | diverged_file
+
+test "an intact page that doesn't belong is refused" with scenarios {
+  mixup = each(Mixup.all)
+  with_tool(() => {
+    if mixup is :older_block | :diverged_file {
+      save("a", "old")
+      copy_store("a", "b")
+    }
+
+    if mixup is :older_block {
+      save("a", "new")
+    } else {
+      save("a", "mine")
+      save("b", "theirs")
+    }
+
+    match mixup {
+      :older_block | :foreign_block => _ = copy_block("b", "a", 2)
+      :foreign_file | :diverged_file => write_file("a/pages", file_bytes("b/pages"))
+    }
+
+    if mixup is :foreign_file { flip_bit("a/pages", 100) }
+    expect run_command("get a k") == wrong_page(2) and run_command("check a") == wrong_page(2)
   })
 }
 
