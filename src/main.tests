@@ -209,6 +209,42 @@ test "an intact page that doesn't belong is refused" with scenarios {
   })
 }
 
+// Writes six pages afresh: the free list, a branch, two leaves, an overflow page and a free page.
+fn write_each_kind_of_page(folder: Str, letter: Str) {
+  for key in ["a", "b", "c", "d", "e"] { _ = run_command("delete {folder} {key}") }
+  for key in ["a", "b", "c", "d", "e"] { _ = succeed("put {folder} {key} {letter.repeat(900)}") }
+  for key in ["f", "g"] { _ = succeed("put {folder} {key} {letter.repeat(2000)}") }
+  for command in ["delete {folder} g", "checkpoint {folder}"] { _ = succeed(command) }
+  expect succeed("check {folder}") == "sound: 6 keys, 2 levels, 6 pages (1 free)\n"
+}
+
+test "no kind of page is read unless the store last wrote it, even after a checkpoint"
+    with scenarios {
+  (source, number) = (each("older", "diverged", "other"), each(1..=6))
+  with_tool(() => {
+    write_each_kind_of_page("db", "o")
+    for folder in ["older", "diverged"] { copy_store("db", folder) }
+    write_each_kind_of_page("db", "m")
+    if source != "older" { write_each_kind_of_page(source, "t") }
+
+    entries = succeed("scan db")
+    if not copy_block(source, "db", number) {
+      // The same history makes the same block, unless it holds a value.
+      expect source == "diverged" and succeed("scan db") == entries
+      return
+    }
+
+    if each(false, true) { flip_bit("db/pages", 100) }
+    for _ in 0..2 {
+      expect run_command("check db") == wrong_page(number)
+      scan = run_command("scan db")
+      expect scan == CommandResult { stdout: entries }
+        or (scan.exit_code == 3 and entries.starts_with(scan.stdout))
+      _ = succeed("checkpoint db")
+    }
+  })
+}
+
 test "an earlier copy of the log is refused once a checkpoint has used more of it" with scenarios {
   with_store(() => {
     earlier = file_bytes("db/log")
