@@ -1,8 +1,11 @@
 // The bytes of the log: a header, and then a frame for each commit. Numbers are little-endian.
 //
-//   header   "selflog1", store id (8 bytes), log number (8), page count (4), checksum (4)
+//   header   "selflog2", store id (8 bytes), log number (8), page count (4), each page's checksum
+//            (4), checksum of all that (4)
 //   frame    size of the commit (8), its checksum (4), checksum of those and of the frame's place
 //            (4), the commit
+//
+// Earlier builds wrote "selflog1", and no pages' checksums.
 
 must only panic explicitly
 
@@ -10,24 +13,37 @@ import crc
 import ./logger { Commit }
 import ./page { Damaged, PageNumber }
 
-const magic = "selflog1"
-pub const header_size = 32
+const magic = "selflog2"
+const old_magic = "selflog1"
+const checksums_at = 28
 const frame_head_size = 16
 
 // Each checkpoint starts a log with the next number, from 1. `page_count` is how many pages the
-// store had then.
-pub data LogHeader { store_id: u64, number: u64, page_count: PageNumber }
+// store had then, and `checksums` says what they held, from page 1 on. It's none in the old format.
+pub data LogHeader { store_id: u64, number: u64, page_count: PageNumber, checksums: List<u32>? }
+  where if checksums is some(listed) { listed.size == page_count }
 
 // `end` is where the last whole commit ends. Anything after it was torn by a crash.
 pub data LogContents { header: LogHeader, commits: List<Commit>, end: Size }
 
-pub fn LogHeader.encode(self) -> List<u8> {
-  claim result.size == header_size and parse_header(result) == self
+pub fn LogHeader.size(self) -> Size { checksums_at + @checksums_size() + 4 }
 
-  var out = copy magic.bytes
+pub fn LogHeader.checksums_size(self) -> Size {
+  if @checksums is none { 0 } else { 4 * Int(@page_count) }
+}
+
+pub fn LogHeader.encode(self) -> List<u8> {
+  claim result.size == @size() and parse_header(result) == self
+
+  var out = List<u8>()
+  out.extend(if @checksums is none { old_magic } else { magic })
   out.put_le64(@store_id)
   out.put_le64(@number)
   out.put_le32(@page_count)
+  if @checksums is some(listed) {
+    for checksum in listed { out.put_le32(checksum) }
+  }
+
   out.put_le32(crc.crc32c(0, out))
   out
 }
@@ -64,7 +80,7 @@ pub fn parse(log: [u8]) -> LogContents fails Damaged {
   }
 
   header = parse_header(log) else fail Damaged { reason: "the log has no valid header" }
-  var commits = List<Commit>(), end: Size = header_size
+  var commits = List<Commit>(), end: Size = header.size()
   while payload_at(log, header, end) is some(payload) {
     invariant end_of(log, header, commits) == end
 
@@ -87,7 +103,7 @@ pub fn parse(log: [u8]) -> LogContents fails Damaged {
 
 // Where these commits end, or none unless the log's first frames hold exactly them.
 spec fn end_of(log: [u8], header: LogHeader, commits: [Commit]) -> Int? {
-  last = commits.last() else return header_size
+  last = commits.last() else return header.size()
   at = try end_of(log, header, commits[..commits.size - 1])
   if not (0 <= at <= log.size) { return none }
   payload = try payload_at(log, header, at)
@@ -99,16 +115,22 @@ fn damaged_commit(at: Size) -> Damaged {
 }
 
 fn parse_header(log: [u8]) -> LogHeader? {
-  claim if result is not none { log.size >= header_size }
+  claim if result is some(header) { log.size >= header.size() }
 
-  if log.size < header_size { return none }
-  header = LogHeader {
-    store_id: log.load_le64(8),
-    number: log.load_le64(16),
-    page_count: log.load_le32(24),
+  is_old = log.starts_with(old_magic)
+  if not is_old and not log.starts_with(magic) { return none }
+
+  page_count = try log.le32(24)
+  end = if is_old { checksums_at } else { checksums_at + 4 * Int(page_count) }
+  if (try log.le32(end)) != crc.crc32c(0, log[..end]) { return none }
+
+  checksums = if is_old {
+    none
+  } else {
+    some(List.filled_by(page_count, index => log.load_le32(checksums_at + 4 * index)))
   }
 
-  if log.starts_with(header.encode()) { header } else { none }
+  LogHeader { store_id: log.load_le64(8), number: log.load_le64(16), page_count, checksums }
 }
 
 // The place is part of the checksum, so that neither a frame left over from another log nor one

@@ -1,7 +1,11 @@
 import ./logger { Logger, Version }
 import ./page { blank_page }
 
-const sample_header = LogHeader { store_id: 77, number: 3, page_count: 9 }
+// A header in each of the two formats.
+fn sample_header() -> LogHeader {
+  checksums = if each(false, true) { some(List.filled_by(9, i => u32(1000 + i))) } else { none }
+  LogHeader { store_id: 77, number: 3, page_count: 9, checksums }
+}
 
 fn sample_commit(number: PageNumber) -> Commit {
   var changes = Logger.new(), after = blank_page
@@ -11,10 +15,10 @@ fn sample_commit(number: PageNumber) -> Commit {
 }
 
 // A log of three commits, and where its header and each of them ends.
-fn sample_log() -> (List<u8>, List<Size>) {
-  var log = sample_header.encode(), ends: List<Size> = [header_size]
+fn sample_log(header: LogHeader) -> (List<u8>, List<Size>) {
+  var log = header.encode(), ends: List<Size> = [header.size()]
   for number in 1..=3 {
-    log.extend(frame(sample_header, log.size, sample_commit(u32(number))))
+    log.extend(frame(header, log.size, sample_commit(u32(number))))
     ends.push(log.size)
   }
 
@@ -22,17 +26,22 @@ fn sample_log() -> (List<u8>, List<Size>) {
 }
 
 test "a log that's cut anywhere keeps exactly its whole commits" {
-  (log, ends) = sample_log()
+  header = sample_header()
+  (log, ends) = sample_log(header)
   commits: List<Commit> = [sample_commit(1), sample_commit(2), sample_commit(3)]
-  for size in header_size..=log.size {
+  for size in header.size()..=log.size {
     whole = ends.count(end => end <= size) - 1
-    expect parse(log[..size])
-      == LogContents { header: sample_header, commits: commits[..whole], end: ends[whole] }
+    expect parse(log[..size]) == LogContents { header, commits: commits[..whole], end: ends[whole] }
   }
 }
 
+test "a log that's cut inside its header is refused" {
+  log = sample_header().encode()
+  for size in 0..log.size { expect parse(log[..size]) fails Damaged { .. } }
+}
+
 test "a changed byte is refused, unless it's in the last commit, which then counts as torn" {
-  (log, ends) = sample_log()
+  (log, ends) = sample_log(sample_header())
   for at in 0..log.size {
     var changed = copy log
     changed[at] ^= 0x10
@@ -46,7 +55,7 @@ test "a changed byte is refused, unless it's in the last commit, which then coun
 
 // One bad sector can do this, as a commit may take under 50 bytes.
 test "damage from inside an earlier commit to the log's end is refused" {
-  (log, ends) = sample_log()
+  (log, ends) = sample_log(sample_header())
   byte: u8 = each(0, 0xff)
   for from in ends[1] + frame_head_size..ends[2] {
     var changed = copy log
@@ -57,8 +66,9 @@ test "damage from inside an earlier commit to the log's end is refused" {
 }
 
 test "zeros, a repeated frame or another log's frame after the end isn't read" {
-  (log, ends) = sample_log()
-  older = LogHeader { ..sample_header, number: 2 }
+  header = sample_header()
+  (log, ends) = sample_log(header)
+  older = LogHeader { ..header, number: 2 }
   expect parse(log + [u8(0); 100]).end == log.size
   expect parse(log + log[ends[2]..]).end == log.size
   expect parse(log + frame(older, log.size, sample_commit(4))).end == log.size

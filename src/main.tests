@@ -359,8 +359,8 @@ test "a page that was logged correctly, but isn't a node, is reported as damage"
       )
     }
 
-    header = LogHeader { store_id: 1, number: 1, page_count: 0 }
-    frame = log_format.frame(header, log_format.header_size, changes.take_commit())
+    header = LogHeader { store_id: 1, number: 1, page_count: 0, checksums: some([]) }
+    frame = log_format.frame(header, header.size(), changes.take_commit())
     write_file("db/log", header.encode() + frame)
     expect run_command(each("get db a", "put db a 1", "delete db a", "scan db", "check db"))
       == failure(3, "the store is damaged: a page doesn't follow its layout")

@@ -3,7 +3,7 @@ import ./samples { sample_leaf }
 
 with Fs, Disk, FileInfo, FileControl = FakeDisk.new()
 
-const third_log = LogHeader { store_id: 77, number: 3, page_count: 0 }
+const third_log = LogHeader { store_id: 77, number: 3, page_count: 0, checksums: none }
 
 fn version(generation: Generation) -> Version { Version { generation, page: sample_leaf() } }
 

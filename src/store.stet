@@ -132,9 +132,7 @@ pub fn Store.plant_faults(edit self, kinds: [OperationKind]) { @pager.faulty = c
 
 pub fn Store.log_size(self) -> Size { @log.size }
 
-pub fn Store.is_log_full(self) -> Bool {
-  @log.size > log_format.header_size and @log.size >= @log_limit
-}
+pub fn Store.is_log_full(self) -> Bool { @log.size > @header.size() and @log.size >= @log_limit }
 
 // Returns the pages that recovery would find in the files now.
 pub fn Store.recover_again(self) -> Pager {
@@ -209,7 +207,7 @@ fn lock_folder(folder: Path, shared: Bool) -> io.Lock {
 }
 
 fn first_header() -> LogHeader {
-  LogHeader { store_id: Random.bytes(8).load_le64(0), number: 1, page_count: 0 }
+  LogHeader { store_id: Random.bytes(8).load_le64(0), number: 1, page_count: 0, checksums: none }
 }
 
 // Returns none if the folder holds no store. The log is a store's first file, so pages can't be
