@@ -2,21 +2,16 @@
 
 ## Open questions
 - **Should a writer go on if it can't print the warning of a dropped end?** The warning isn't meant to change an exit code, but rule 9 has to hold. Here rule 9 wins, and the writer stops.
-- **Is rule 7 worth a new format?** Nothing says what a page with no record in the log should hold, so any intact block with its number is read as data, and `check` may call the store sound. The log's header could list each page's checksum, which would catch all of these, but earlier builds couldn't read such a store:
-  - an older copy of the page, as after a write that the disk lost
-  - the same page of another store
-  - the page file of a copy of this store, such as a backup, if both have since had changes of their own and as many checkpoints
-  - a page file from another store or checkpoint whose label (block 0) is damaged too, since that looks like a checkpoint that was cut short
 
 ## Rules that must always hold
 1. A record is logged only if replaying it reproduces the new page byte for byte.
 2. Of the descriptions that do, the smallest is logged, unless rule 3 asks for an image.
 3. A page's first change after a checkpoint always carries a full image.
 4. Recovery never applies a record to the wrong page generation.
-5. A change that was reported as done survives a crash or a power cut. One that wasn't is there whole, or not at all.
+5. A change that was reported as done survives a crash or a power cut. One that wasn't is there whole, or not at all. A crash at any moment, even while a store changes format, leaves a store that opens.
 6. A key reads back with the last value that was put, whichever operations are faulty.
-7. Damaged or mismatched files are refused, and never read as data. The open questions say where today's format falls short.
-8. A store that an earlier build wrote reads the same in every later one.
+7. Damaged or mismatched files are refused, and never read as data. As far as a checksum can tell, no block is read as data unless it's the one that this store last wrote there. README.md says what's unprotected in an earlier build's store until its next checkpoint.
+8. A store that an earlier build wrote reads the same in every later one. Reading never converts it. A build refuses a format that it can't read.
 9. No bytes of a log are dropped without a warning.
 
 ## Other rules
@@ -28,7 +23,7 @@
 - `put` creates its store if there's none, and `workload` refuses one that exists. A crash during either can leave an empty store.
 - Deleting a key that isn't there succeeds. Freed pages are reused, but the page file never shrinks.
 - `scan` writes a backslash, a control character or a byte that isn't UTF-8 as `\xNN`. `get` prints the value as it is, and a newline.
-- A checkpoint is taken before a commit once the log has reached 8 MiB, or a workload's `--log-limit`.
+- A checkpoint is taken before a commit once the log has reached 8 MiB, or a workload's `--log-limit`. The pages' checksums in its header don't count toward that. A workload's report has them under "headers, checksums".
 - Between descriptions of the same size, the order of choice is image, difference, moves, operation.
 - `put` and `delete` warn on standard error if a description didn't match, and still succeed.
 - What a reader has seen survives a power cut. For that, the first reader after an unfinished commit saves the log afresh. If it can't, for lack of room or permission, it reads anyway, and a commit whose sync failed may yet vanish.
@@ -36,3 +31,4 @@
 - Damage to the log's last commit can't be told from a torn write, so that commit is dropped, with the warning. Damage to an earlier one is refused, unless it also wipes out that commit's 16-byte head and every later one, or the log was cut short. Then all of those commits are dropped, with one warning.
 - A writer that can't print that warning, as when standard error is on a full disk, changes nothing and exits with 2. A reader goes on.
 - A log that's restored from an earlier copy is refused if a checkpoint has since used more of it. Otherwise it looks like a store that never had the later commits.
+- A page that's corrupt or doesn't belong is refused by the commands that read it, and `check` reads them all. Other commands go on, and so does a checkpoint, after which it's still refused. A page that has records in the log is taken from those.

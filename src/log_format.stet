@@ -10,7 +10,8 @@
 must only panic explicitly
 
 import crc
-import ./logger { Commit }
+import xxh
+import ./logger { Commit, Version }
 import ./page { Damaged, PageNumber }
 
 const magic = "selflog2"
@@ -25,6 +26,18 @@ pub data LogHeader { store_id: u64, number: u64, page_count: PageNumber, checksu
 
 // `end` is where the last whole commit ends. Anything after it was torn by a crash.
 pub data LogContents { header: LogHeader, commits: List<Commit>, end: Size }
+
+// What a header lists for a page that was corrupt when its store changed format.
+pub const corrupt_page: u32 = 0
+
+// This isn't the CRC that a block has, since that can't tell apart two values of one size that each
+// end with their own CRC.
+pub fn page_checksum(version: Version) -> u32 {
+  claim result != corrupt_page
+
+  hash = u32.wrap(xxh.xxh64(version.page, seed: u64(version.generation)))
+  if hash == corrupt_page { ~hash } else { hash }
+}
 
 pub fn LogHeader.size(self) -> Size { checksums_at + @checksums_size() + 4 }
 

@@ -30,7 +30,8 @@ pub fn PageFile.open(path: Path) -> PageFile {
   PageFile { path, file }
 }
 
-// Returns none if the block is missing, torn or corrupt.
+// Returns none if the block is missing, torn or corrupt. One that's intact may still be out of date
+// or another store's, which only the log's header can tell.
 pub fn PageFile.read(self, number: PageNumber) -> Version? {
   file = try @file
   var block: Block = [0; block_size]

@@ -2,7 +2,7 @@
 // in memory until a checkpoint.
 
 import ./history
-import ./log_format { LogContents, LogHeader }
+import ./log_format { LogContents, LogHeader, corrupt_page, page_checksum }
 import ./logger { Commit, Generation, Logger, Record, Version }
 import ./operations { Operation, OperationKind }
 import ./page { Damaged, Page, PageNumber, blank_page }
@@ -12,6 +12,7 @@ import ./tally { Outcome, Tally }
 // Pages are numbered from 1 to `page_count`.
 pub type Pager {
   file: PageFile,
+  pub readonly header: LogHeader,  // That of the log which the changes go to.
   pub readonly logger: Logger,
   pub readonly page_count: PageNumber,
   pub readonly tally: Tally = Tally {},
@@ -71,12 +72,18 @@ pub fn Pager.recover(take file: PageFile, log: LogContents) -> Pager {
   }
 
   claim if succeeds {
-    PageFile.check_belongs_with(_, log.header, log.end) returned _
+    result.header == log.header and PageFile.check_belongs_with(_, log.header, log.end) returned _
   }
 
   file.check_belongs_with(log.header, log.end)
 
-  var pager = Pager { file, logger: Logger.new(), page_count: log.header.page_count }
+  var pager = Pager {
+    file,
+    header: log.header,
+    logger: Logger.new(),
+    page_count: log.header.page_count,
+  }
+
   var spans = Map<PageNumber, Span>()
   for done, commit in log.commits {
     invariant pager.logger.records == history.records_in(log.commits[..done])
@@ -155,17 +162,24 @@ fn Pager.recover_record(edit self, record: Record) {
 pub fn Pager.read(self, number: PageNumber) -> Page { @version(number).page }
 
 pub fn Pager.version(self, number: PageNumber) -> Version {
-  // It's the page's latest change, or else what the page file gave for it.
+  // It's the page's latest change, or else what the page file gave for it and the header expects.
   claim if succeeds {
     match @logger.changed.get(number) {
       some(latest) => result == latest
       none => PageFile.read(number: number) returned some(result)
+        and if @header.checksums is some(listed) { listed[number - 1] == page_checksum(result) }
     }
   }
 
   if not (1 <= number <= @page_count) { fail no_such_page(number) }
   if @logger.changed.get(number) is some(latest) { return latest }
-  @file.read(number) else fail Damaged { reason: "page {number} is corrupt" }
+
+  stored = @file.read(number) else fail Damaged { reason: "page {number} is corrupt" }
+  if @header.checksums is some(listed) and listed[number - 1] != page_checksum(stored) {
+    fail Damaged { reason: "page {number} isn't the one that this store last wrote" }
+  }
+
+  stored
 }
 
 pub fn Pager.change(edit self, number: PageNumber, operation: Operation) {
@@ -213,12 +227,22 @@ fn Pager.perform(edit self, number: PageNumber, before: Version, operation: Oper
 
 pub fn Pager.take_commit(edit self) -> Commit { @logger.take_commit() }
 
-// Writes the changed pages to their file. The caller then has to start a new log.
-pub fn Pager.write_checkpoint(edit self, log: LogHeader, log_end: Size) {
+// Writes the changed pages to their file. The caller then has to start a log with the new header.
+pub fn Pager.write_checkpoint(edit self, log_end: Size) {
   require @logger.pending.is_empty()
 
-  @file.write_checkpoint(log, log_end, @logger.changed)
+  checksums = List.filled_by(@page_count, index => @checksum_to_list(u32(index + 1)))
+  @file.write_checkpoint(@header, log_end, @logger.changed)
+  @header = LogHeader { ..@header, number: @header.number + 1, page_count: @page_count, checksums }
   @logger = Logger.new()
+}
+
+fn Pager.checksum_to_list(self, number: PageNumber) -> u32 {
+  if @logger.changed.get(number) is some(latest) { return page_checksum(latest) }
+  if @header.checksums is some(listed) { return listed[number - 1] }
+
+  // Only a store in the old format takes the page file's word, since it has nothing else to go by.
+  page_checksum(@file.read(number) else return corrupt_page)
 }
 
 fn no_such_page(number: PageNumber) -> Damaged { Damaged { reason: "there's no page {number}" } }

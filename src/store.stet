@@ -21,7 +21,6 @@ pub type Snapshot { lock: io.Lock, pub readonly log: LogContents, pub readonly p
 pub type Store {
   lock: io.Lock,
   folder: Path,
-  header: LogHeader,
   log: io.Appender,
   log_limit: Size,
   pub readonly pager: Pager,
@@ -125,14 +124,17 @@ fn resume(take lock: io.Lock, folder: Path, saved: [u8], log_limit: Size) -> Sto
 
   // An earlier writer's mark has now done its job, and may be a file that this user can't open.
   remove_unsynced_mark(folder)
-  Store { lock, folder, header: contents.header, log, log_limit, pager }
+  Store { lock, folder, log, log_limit, pager }
 }
 
 pub fn Store.plant_faults(edit self, kinds: [OperationKind]) { @pager.faulty = copy kinds }
 
 pub fn Store.log_size(self) -> Size { @log.size }
 
-pub fn Store.is_log_full(self) -> Bool { @log.size > @header.size() and @log.size >= @log_limit }
+// The pages' checksums don't count, or a large store would take checkpoints ever more often.
+pub fn Store.is_log_full(self) -> Bool {
+  @log.size > @pager.header.size() and @log.size - @pager.header.checksums_size() >= @log_limit
+}
 
 // Returns the pages that recovery would find in the files now.
 pub fn Store.recover_again(self) -> Pager {
@@ -154,7 +156,8 @@ pub fn Store.commit<E>(edit self, work: fn(edit Pager) fails E) {
   claim if succeeds {
     after Pager.take_commit returned commit {
       commit.records.is_empty() or any io.Appender.add(_, data) returned _ {
-        data.size <= @log.size and data == log_format.frame(@header, @log.size - data.size, commit)
+        data.size <= @log.size
+          and data == log_format.frame(@pager.header, @log.size - data.size, commit)
       }
     }
   } except [work]
@@ -170,7 +173,7 @@ pub fn Store.commit<E>(edit self, work: fn(edit Pager) fails E) {
   commit = @pager.take_commit()
   if not commit.records.is_empty() {
     _ = io.open_to_write(unsynced_mark(@folder), durable: false)
-    @log.add(log_format.frame(@header, @log.size, commit))
+    @log.add(log_format.frame(@pager.header, @log.size, commit))
     @log.sync()
     remove_unsynced_mark(@folder)
   }
@@ -190,15 +193,19 @@ pub fn Store.checkpoint(edit self) {
   }
 
   claim before io.save(_, _, durable) { durable }
-  claim never uses files except [PageFile.write_checkpoint, io.save, io.open_appender]
+  claim never uses files except [
+    PageFile.read,
+    PageFile.write_checkpoint,
+    io.save,
+    io.open_appender,
+  ]
 
   // The next change to any page is its first, and so carries an image.
   claim if succeeds { @pager.logger.changed.is_empty() }
 
   @has_failed = true
-  @pager.write_checkpoint(@header, @log.size)
-  @header = LogHeader { ..@header, number: @header.number + 1, page_count: @pager.page_count }
-  @log = start_log(@folder, @header.encode())
+  @pager.write_checkpoint(@log.size)
+  @log = start_log(@folder, @pager.header.encode())
   @has_failed = false
 }
 
@@ -207,7 +214,12 @@ fn lock_folder(folder: Path, shared: Bool) -> io.Lock {
 }
 
 fn first_header() -> LogHeader {
-  LogHeader { store_id: Random.bytes(8).load_le64(0), number: 1, page_count: 0, checksums: none }
+  LogHeader {
+    store_id: Random.bytes(8).load_le64(0),
+    number: 1,
+    page_count: 0,
+    checksums: some([]),
+  }
 }
 
 // Returns none if the folder holds no store. The log is a store's first file, so pages can't be

@@ -35,6 +35,13 @@ test "a workload takes every checkpoint itself, so that no log goes unrehearsed"
   expect store.snapshot("db").log.header.number == u64(findings.checkpoints + 1)
 }
 
+// The counts are those of the last build that wrote the old format.
+test "the pages' checksums don't bring a checkpoint any sooner" {
+  (log_limit, checkpoints) = each((3000, 784), (6000, 473))
+  plan = Plan { ..small_plan(:update, []), keys: 1000, batch: 1, log_limit }
+  expect run("db", plan).checkpoints == checkpoints
+}
+
 fn store_with(folder: Path, values: [Str]) -> Store {
   var opened = store.create(folder)
   for value in values {
