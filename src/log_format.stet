@@ -21,8 +21,12 @@ const frame_head_size = 16
 
 // Each checkpoint starts a log with the next number, from 1. `page_count` is how many pages the
 // store had then, and `checksums` says what they held, from page 1 on. It's none in the old format.
-pub data LogHeader { store_id: u64, number: u64, page_count: PageNumber, checksums: List<u32>? }
-  where if checksums is some(listed) { listed.size == page_count }
+pub data LogHeader {
+  store_id: u64,
+  number: u64,
+  page_count: PageNumber,
+  checksums: Frozen<List<u32>>?,
+} where if checksums is some(listed) { listed.size == page_count }
 
 // `end` is where the last whole commit ends. Anything after it was torn by a crash.
 pub data LogContents { header: LogHeader, commits: List<Commit>, end: Size }
@@ -140,7 +144,7 @@ fn parse_header(log: [u8]) -> LogHeader? {
   checksums = if is_old {
     none
   } else {
-    some(List.filled_by(page_count, index => log.load_le32(checksums_at + 4 * index)))
+    some(Frozen.of(List.filled_by(page_count, index => log.load_le32(checksums_at + 4 * index))))
   }
 
   LogHeader { store_id: log.load_le64(8), number: log.load_le64(16), page_count, checksums }

@@ -3,7 +3,12 @@ import ./page { blank_page }
 
 // A header in each of the two formats.
 fn sample_header() -> LogHeader {
-  checksums = if each(false, true) { some(List.filled_by(9, i => u32(1000 + i))) } else { none }
+  checksums = if each(false, true) {
+    some(Frozen.of(List.filled_by(9, i => u32(1000 + i))))
+  } else {
+    none
+  }
+
   LogHeader { store_id: 77, number: 3, page_count: 9, checksums }
 }
 

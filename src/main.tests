@@ -359,7 +359,7 @@ test "a page that was logged correctly, but isn't a node, is reported as damage"
       )
     }
 
-    header = LogHeader { store_id: 1, number: 1, page_count: 0, checksums: some([]) }
+    header = LogHeader { store_id: 1, number: 1, page_count: 0, checksums: Frozen.of(List<u32>()) }
     frame = log_format.frame(header, header.size(), changes.take_commit())
     write_file("db/log", header.encode() + frame)
     expect run_command(each("get db a", "put db a 1", "delete db a", "scan db", "check db"))

@@ -231,7 +231,7 @@ pub fn Pager.take_commit(edit self) -> Commit { @logger.take_commit() }
 pub fn Pager.write_checkpoint(edit self, log_end: Size) {
   require @logger.pending.is_empty()
 
-  checksums = List.filled_by(@page_count, index => @checksum_to_list(u32(index + 1)))
+  checksums = Frozen.of(List.filled_by(@page_count, index => @checksum_to_list(u32(index + 1))))
   @file.write_checkpoint(@header, log_end, @logger.changed)
   @header = LogHeader { ..@header, number: @header.number + 1, page_count: @page_count, checksums }
   @logger = Logger.new()

@@ -218,7 +218,7 @@ fn first_header() -> LogHeader {
     store_id: Random.bytes(8).load_le64(0),
     number: 1,
     page_count: 0,
-    checksums: some([]),
+    checksums: Frozen.of(List<u32>()),
   }
 }
 
