@@ -167,6 +167,12 @@ test "a store that has lost a file is refused, and isn't started afresh" {
 
 test "a power cut at any write keeps every finished commit, and no half of one" {
   _ = two_pages()
+  is_old_format = each(false, true)
+  if is_old_format {
+    header = log_format.parse(io.read("db/log")).header
+    io.save("db/log", LogHeader { ..header, checksums: none }.encode())
+  }
+
   Disk.garbles_torn_writes = each(false, true)
   Disk.power_loss_after = each(0..30)
   var finished: PageNumber = 0
