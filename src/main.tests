@@ -3,7 +3,7 @@ import server/scenarios {
   CommandResult, check_all_or_nothing, check_concurrent, power_loss, read_file, read_file_bytes,
   run_command, write_file,
 }
-import ./log_format { LogHeader }
+import ./log_format { LogContents, LogHeader }
 import ./logger { Logger, Version }
 import ./operations { Operation }
 import ./page { blank_page, page_size }
@@ -26,6 +26,10 @@ fn with_store(scene: fn()) {
 }
 
 fn file_bytes(path: Str) -> List<u8> { read_file_bytes(path) else panic("there's no such file") }
+
+fn parsed(log: [u8]) -> LogContents {
+  log_format.parse(log) catch _ { panic("the log is damaged") }
+}
 
 fn failure(exit_code: Int, message: Str) -> CommandResult {
   CommandResult { exit_code, stderr: "selflog: {message}\n" }
@@ -429,7 +433,7 @@ fn with_old_store(scene: fn()) {
     write_each_kind_of_page("db", "o")
     copy_store("db", "older")
     write_each_kind_of_page("db", "m")
-    header = log_format.parse(file_bytes("db/log")).header catch _ { panic("the log is damaged") }
+    header = parsed(file_bytes("db/log")).header
     write_file("db/log", LogHeader { ..header, checksums: none }.encode())
     _ = succeed("put db a 1")
     scene()
@@ -564,8 +568,13 @@ test "whatever fails during a faulty workload, the store is as some commit left 
     state = run_command("scan db").stdout
     expect if outcome.exit_code == 0 { state == states[3] } else { states.has(state) }
 
-    // What recovery found can be built on, and then lasts.
-    _ = succeed("put db z 1")
+    // What recovery found can be built on, and then lasts. Only a torn end brings a warning.
+    var stderr = ""
+    if read_file_bytes("db/log") is some(log) and parsed(log).end < log.size {
+      stderr = dropped_from(parsed(log).end)
+    }
+
+    expect run_command("put db z 1") == CommandResult { stderr }
     if each(false, true) { _ = succeed("checkpoint db") }
     power_loss()
     expect succeed("scan db") == "{state}z\t1\n"
