@@ -58,7 +58,11 @@ pub fn LogHeader.encode(self) -> List<u8> {
   out.put_le64(@number)
   out.put_le32(@page_count)
   if @checksums is some(listed) {
-    for checksum in listed { out.put_le32(checksum) }
+    for done, checksum in listed {
+      invariant every index in 0..done { out.load_le32(checksums_at + 4 * index) == listed[index] }
+
+      out.put_le32(checksum)
+    }
   }
 
   out.put_le32(crc.crc32c(0, out))

@@ -6,6 +6,7 @@ import system { raw_name_bytes }
 import ./audit
 import ./log_format
 import ./page { Damaged, Malformed }
+import ./page_file { PageFile }
 import ./pager { OutOfPages, Pager }
 import ./report
 import ./store { NoStore, Store, StoreExists }
@@ -16,6 +17,10 @@ import ./workload { Broken, Plan }
 // Records leave memory only by the two functions whose claims say that they're saved.
 claim never uses Pager.take_commit except [Store.commit]
 claim never uses Pager.write_checkpoint except [Store.checkpoint]
+
+// A block only becomes data by way of Pager.version, which compares it with the log's header. The
+// other two just look at its generation, or take its checksum.
+claim never uses PageFile.read except [Pager.version, Pager.recover, Pager.checksum_to_list]
 
 // A log is only ever replaced durably.
 claim before io.save(_, _, durable) { durable }

@@ -171,6 +171,13 @@ pub fn Pager.version(self, number: PageNumber) -> Version {
     }
   }
 
+  // The page that the header expects is never refused.
+  claim every PageFile.read returned found {
+    if found is some(stored) and @header.checksums is some(listed) {
+      succeeds == (listed.get(number - 1) == page_checksum(stored))
+    }
+  }
+
   if not (1 <= number <= @page_count) { fail no_such_page(number) }
   if @logger.changed.get(number) is some(latest) { return latest }
 
@@ -231,10 +238,38 @@ pub fn Pager.take_commit(edit self) -> Commit { @logger.take_commit() }
 pub fn Pager.write_checkpoint(edit self, log_end: Size) {
   require @logger.pending.is_empty()
 
-  checksums = Frozen.of(List.filled_by(@page_count, index => @checksum_to_list(u32(index + 1))))
+  // The new header lists every page.
+  claim if succeeds {
+    @header.page_count == @page_count
+      and @header.checksums is some(listed)
+      and every index, checksum in listed { (old self).may_list(u32(index + 1), checksum) }
+  }
+
+  var listed = List<u32>()
+  for done in 0..@page_count {
+    invariant listed.size == done
+    invariant every index, checksum in listed { @may_list(u32(index + 1), checksum) }
+
+    listed.push(@checksum_to_list(done + 1))
+  }
+
   @file.write_checkpoint(@header, log_end, @logger.changed)
-  @header = LogHeader { ..@header, number: @header.number + 1, page_count: @page_count, checksums }
+  @header = LogHeader {
+    ..@header,
+    number: @header.number + 1,
+    page_count: @page_count,
+    checksums: Frozen.of(listed),
+  }
+
   @logger = Logger.new()
+}
+
+// A changed page is listed as it's written, and any other as it was, whatever the disk holds now.
+spec fn Pager.may_list(self, number: PageNumber, checksum: u32) -> Bool {
+  match @logger.changed.get(number) {
+    some(written) => checksum == page_checksum(written)
+    none => if @header.checksums is some(earlier) { earlier.get(Int(number) - 1) == checksum }
+  }
 }
 
 fn Pager.checksum_to_list(self, number: PageNumber) -> u32 {

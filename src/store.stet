@@ -200,6 +200,11 @@ pub fn Store.checkpoint(edit self) {
     io.open_appender,
   ]
 
+  // The new log has the header that reads now go by.
+  claim if succeeds {
+    any io.save(_, saved, _) returned _ { saved == @pager.header.encode() }
+  }
+
   // The next change to any page is its first, and so carries an image.
   claim if succeeds { @pager.logger.changed.is_empty() }
 
