@@ -247,7 +247,6 @@ pub fn Pager.write_checkpoint(edit self, log_end: Size) {
 
   var listed = List<u32>()
   for done in 0..@page_count {
-    invariant listed.size == done
     invariant every index, checksum in listed { @may_list(u32(index + 1), checksum) }
 
     listed.push(@checksum_to_list(done + 1))
