@@ -31,6 +31,15 @@ value=$(head -c 130000 /dev/zero | tr '\0' v)
 "$PROGRAM" put large long "$value"
 [ "$("$PROGRAM" get large long)" = "$value" ]
 
+# A large store refuses an older copy of a page too.
+"$PROGRAM" checkpoint large
+last=$(($(wc -c < large/pages) / 4096 - 1))
+dd if=large/pages of=older bs=4096 skip="$last" 2> /dev/null
+"$PROGRAM" delete large long
+"$PROGRAM" checkpoint large
+dd if=older of=large/pages bs=4096 seek="$last" 2> /dev/null
+"$PROGRAM" check large 2>&1 | grep -q "page $last isn't the one that this store last wrote"
+
 # A put takes a checkpoint first if the log has reached 8 MiB, and not before.
 log_size_after_put() {
   "$PROGRAM" workload "$1" --pattern sequential --operations "$2" --log-limit 100000000 > /dev/null
@@ -39,4 +48,6 @@ log_size_after_put() {
 }
 
 [ "$(log_size_after_put below 52000)" -gt 8000000 ]
-[ "$(log_size_after_put above 54000)" -lt 10000 ]
+size=$(log_size_after_put above 54000)
+checksums=$((4 * ($(wc -c < above/pages) / 4096 - 1)))
+[ $((size - checksums)) -lt 10000 ]
