@@ -29,6 +29,6 @@
 - What a reader has seen survives a power cut. For that, the first reader after an unfinished commit saves the log afresh. If it can't, for lack of room or permission, it reads anyway, and a commit whose sync failed may yet vanish.
 - A writer waits for every other command on the store, and readers wait for a writer. So don't pipe a long `scan` into writes to the same store.
 - Damage to the log's last commit can't be told from a torn write, so that commit is dropped, with the warning. Damage to an earlier one is refused, unless it also wipes out that commit's 16-byte head and every later one, or the log was cut short. Then all of those commits are dropped, with one warning.
-- A writer that can't print that warning, as when standard error is on a full disk, changes nothing and exits with 2. A reader goes on.
+- A writer that can't print that warning, as when standard error is closed or on a full disk, changes nothing and exits with 2. A reader goes on.
 - A log that's restored from an earlier copy is refused if a checkpoint has since used more of it. Otherwise it looks like a store that never had the later commits.
 - A page that's corrupt or doesn't belong is refused by the commands that read it, and `check` reads them all. Other commands go on, and so does a checkpoint, after which it's still refused. A page that has records in the log is taken from those.

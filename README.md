@@ -10,6 +10,7 @@ A key-value store whose log records check themselves. For each change to a page 
     ./selflog put fruit apple red
     ./selflog get fruit pear
     ./selflog delete fruit pear
+    ./selflog put fruit -- fig -h # a key or a value that starts with a dash follows --
     ./selflog scan fruit          # every key and value, in order
     ./selflog log fruit           # the records since the last checkpoint
     ./selflog checkpoint fruit    # moves them into the page file
@@ -18,6 +19,21 @@ A key-value store whose log records check themselves. For each change to a page 
 A store is a folder with two files, `log` and `pages`. Every command begins by recovering from them. An empty third, `log.unsynced`, marks a commit that may not have reached the disk.
 
 The exit code is 1 for a key that `get` doesn't find, 2 for a wrong command line or a failed file operation, 3 for a damaged store, and 4 if a workload finds a bug that wasn't planted.
+
+## Pages that don't belong
+
+The log's header lists a checksum for each page, and a command that reads a page which doesn't match exits with 3. That catches an older copy of the page, and one from another store or from a copy of this one that has diverged.
+
+The list takes 4 bytes a page. For each GB of pages, that adds 1 to 2 ms to a `get` or a `put`.
+
+Stores from earlier builds have no such list. They read the same and take writes, and reading never converts one. The next checkpoint does, whether it's asked for or the log is full, and reads every page once to do so. From then on, earlier builds refuse the store, as they do a new one.
+
+Until that checkpoint, such a store is unprotected against any intact block with the right page number, and `check` may call it sound:
+- an older copy of a page, or the same page of another store
+- the page file of a diverged copy that has had as many checkpoints
+- another store's or checkpoint's page file, if its first block is damaged too
+
+The checkpoint can't tell either, so it adopts a wrong page that's already there and intact. A page that's corrupt then stays refused, even if a good copy is put back later, so restore it first if you can.
 
 ## A log with a broken end
 
@@ -86,6 +102,9 @@ Recovery (src/history.stet states the rule):
 
 Files:
 - A commit's records, a log's header, a frame and a page's block each read back as they were written. A log that's accepted gives the commits of its frames in order, up to the first that isn't whole. Telling a torn end from damage is only tested.
+- If the log's header lists checksums, an intact page from the disk is accepted exactly when its checksum is the listed one. That different pages get different checksums is only tested, and about one wrong page in four billion would pass.
+- A checkpoint saves a header that lists every page: a changed one as it was written, and any other as the last header had it. What it lists for the unchanged pages of an earlier build's store is only tested.
+- When recovery accepts a log, it writes to standard error once if it drops the end, and otherwise not at all. A log isn't saved without that end until the write has succeeded, and a reader never cuts it off. The warning's words are only tested.
 - A commit that succeeds has added all of its records to the log as one frame, and then synced it.
 - Before a checkpoint replaces the log, it has written every changed page to the page file, and synced that file after the last write.
 - A command takes a lock before it reads either file. That it's the right lock, and is held to the end, is only tested.
@@ -95,15 +114,17 @@ Files:
 ## What's checked at run time
 
 - Log frames and pages have checksums, and each record has one of the page that it should make.
-- The log and the page file have to be from the same store and checkpoint. NOTES.md says what gets past that.
+- The log and the page file have to be from the same store and checkpoint, and each page that's read has to match the log's header.
 - A workload recovers from each log that it writes and compares that log's pages, and at the end compares every key and value with what it put. It's proved to do the first before each checkpoint that it takes and after its last commit. That the store takes no other checkpoint is only tested.
 
 ## What's only tested
 
 - The B+ tree and the layout of its pages, against plain models, with and without the faults.
-- That stores which the first build wrote (src/golden/stores) still read the same, and that each operation replays a sample to the same bytes as it did then.
+- That stores which earlier builds wrote (src/golden/stores) still read the same, and that each operation replays a sample to the same bytes as it did in the first.
 - That a mismatch which wasn't planted gives the warning of `put` and `delete`, and a workload's exit code 4.
-- That damaged files, and files from another store or checkpoint, are refused, apart from the cases in NOTES.md.
+- That damaged files, and files from another store or checkpoint, are refused, apart from the cases above and in NOTES.md.
+- That a store keeps its commits and opens, whatever fails while it changes format.
+- That no key or value which looks like an option makes a command succeed without doing its job.
 - That a commit is all or nothing, with a simulated kill, power cut or disk failure at each file operation, and with real kills.
 - That a power cut doesn't take back what a reader has seen, even after a failed sync.
 - That keys and values are stored as they were typed, even if they aren't UTF-8.

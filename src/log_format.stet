@@ -28,7 +28,7 @@ pub data LogHeader {
   checksums: Frozen<List<u32>>?,
 } where if checksums is some(listed) { listed.size == page_count }
 
-// `end` is where the last whole commit ends. Anything after it was torn by a crash.
+// `end` is where the last whole commit ends. Anything after it was torn by a crash, or damaged.
 pub data LogContents { header: LogHeader, commits: List<Commit>, end: Size }
 
 // What a header lists for a page that was corrupt when its store changed format.
