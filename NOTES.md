@@ -1,7 +1,7 @@
 # Notes
 
 ## Open questions
-- **Should a writer go on if it can't print the warning of a dropped end?** The warning isn't meant to change an exit code, but rule 9 has to hold. Here rule 9 wins, and the writer stops.
+None.
 
 ## Rules that must always hold
 1. A record is logged only if replaying it reproduces the new page byte for byte.
@@ -13,6 +13,9 @@
 7. Damaged or mismatched files are refused, and never read as data. As far as a checksum can tell, no block is read as data unless it's the one that this store last wrote there. README.md says what's unprotected in an earlier build's store until its next checkpoint.
 8. A store that an earlier build wrote reads the same in every later one. Reading never converts it. A build refuses a format that it can't read.
 9. No bytes of a log are dropped without a warning.
+10. After a crash or a failure in `apply`, the store has the input's commits up to some point, each whole: every one that was printed, and at most one more.
+11. Input to `apply` with a bad line anywhere changes and creates nothing.
+12. Applying what `scan` printed to a new store gives exactly the same keys and values, whatever their bytes.
 
 ## Other rules
 - A page's generation counts every logged change, and goes on counting when the page is freed and reused.
@@ -20,14 +23,18 @@
 - A key has at most 1,000 bytes, so that a node always holds four. A value has no limit. Either may be empty.
 - Keys and values are the bytes that were typed, UTF-8 or not. A key that an earlier build stored with escapes goes by the bytes that `scan` shows.
 - A key or a value that starts with a dash has to follow `--`, unless it looks like a negative number. Without that it's a wrong command line, even if it's `-h` or `--help`: `put`, `get` and `delete` print their help only if it's asked for before STORE, and not after.
-- `put` creates its store if there's none, and `workload` refuses one that exists. A crash during either can leave an empty store.
+- `put` creates its store if there's none, and so does `apply`, even with empty input. `workload` refuses one that exists. A crash during any of them can leave an empty store.
 - Deleting a key that isn't there succeeds. Freed pages are reused, but the page file never shrinks.
 - `scan` writes a backslash, a control character or a byte that isn't UTF-8 as `\xNN`. `get` prints the value as it is, and a newline.
-- A checkpoint is taken before a commit once the log has reached 8 MiB, or a workload's `--log-limit`. The pages' checksums in its header don't count toward that. A workload's report has them under "headers, checksums".
+- A checkpoint is taken before a commit once the log has reached 8 MiB, or the run's `--log-limit`. The pages' checksums in its header don't count toward that. A report has them under "headers, checksums".
+- `apply` also takes one if its last commit leaves the log full. If it makes no commit, it leaves a full log as it is. A `checkpoint` line takes one even if the log is empty.
+- `apply` tries recovery on its logs, and checks the whole store, only with `--report`. If that check finds damage, the commits stand, there's no report, and the exit code is 3.
+- A failure's exit code comes before the 4 of a mismatch that wasn't planted. If `apply` can't print, even to a closed pipe, the code is 2.
 - Between descriptions of the same size, the order of choice is image, difference, moves, operation.
 - `put` and `delete` warn on standard error if a description didn't match, and still succeed.
 - What a reader has seen survives a power cut. For that, the first reader after an unfinished commit saves the log afresh. If it can't, for lack of room or permission, it reads anyway, and a commit whose sync failed may yet vanish.
-- A writer waits for every other command on the store, and readers wait for a writer. So don't pipe a long `scan` into writes to the same store.
+- A writer waits for every other command on the store, and readers wait for a writer. So don't pipe a long `scan` into `put` or `delete` on the same store.
+- `apply` holds all of its input in memory before it opens the store, and is then a writer until it ends. So whatever reads its output mustn't wait for that store.
 - Damage to the log's last commit can't be told from a torn write, so that commit is dropped, with the warning. Damage to an earlier one is refused, unless it also wipes out that commit's 16-byte head and every later one, or the log was cut short. Then all of those commits are dropped, with one warning.
 - A writer that can't print that warning, as when standard error is closed or on a full disk, changes nothing and exits with 2. A reader goes on.
 - A log that's restored from an earlier copy is refused if a checkpoint has since used more of it. Otherwise it looks like a store that never had the later commits.
