@@ -3,12 +3,14 @@
 import cli
 import io
 import system { raw_name_bytes }
+import ./apply
 import ./audit
 import ./log_format
 import ./page { Damaged, Malformed }
 import ./page_file { PageFile }
 import ./pager { OutOfPages, Pager }
 import ./report
+import ./script { BadLine }
 import ./store { NoStore, Store, StoreExists }
 import ./tally { Tally }
 import ./tree
@@ -43,12 +45,14 @@ claim before io.open(_) { io.lock returned _ }
 // committed.
 type Command =
   | put(store: cli.File, key: Key, value: Text)  // set a key, creating the store if need be
-  | get(store: cli.File, key: Text)  // print a key's value
-  | delete(store: cli.File, key: Text)  // remove a key, if it's there
-  | scan(store: cli.File)  // print every key and value, in order
-  | checkpoint(store: cli.File)  // move the log's changes into the page file
-  | check(store: cli.File)  // recover the store in memory, and verify every page
-  | log(store: cli.File)  // list the records since the last checkpoint
+  | get(store: cli.File, key: Text)              // print a key's value
+  | delete(store: cli.File, key: Text)           // remove a key, if it's there
+  | scan(store: cli.File)                        // print every key and value, in order
+  // make the changes in a file, or in standard input
+  | apply(store: cli.File, file: cli.File?, apply.Options)
+  | checkpoint(store: cli.File)      // move the log's changes into the page file
+  | check(store: cli.File)           // recover the store in memory, and verify every page
+  | log(store: cli.File)             // list the records since the last checkpoint
   | workload(store: cli.File, Plan)  // fill a new store, and report mismatches and log sizes
 
 Command is cli.Cli
@@ -104,6 +108,7 @@ fn run(command: Command) {
       found = store.snapshot(folder.path())
       io.with_stdout(add => tree.scan(found.pager, (key, value) => add(report.entry(key, value))))
     }
+    :apply(folder, file, options) => apply.run(folder.path(), file?.path(), options)
     :checkpoint(folder) => {
       var opened = store.open(folder.path())
       opened.checkpoint()
@@ -136,6 +141,7 @@ fn main() -> u8 {
       NoSuchKey(_) => complain(1, "no such key")
       NoStore(_) => complain(2, "there's no store in that folder")
       StoreExists(_) => complain(2, "a workload needs a new store, and that folder has one already")
+      BadLine(bad) => complain(2, "line {bad.line}: {bad.problem.message}")
       OutOfPages(_) => complain(2, "the store has used all of its page numbers")
       io.Error(error) => complain(2, "{error}")
       Damaged(damage) => complain(3, "the store is damaged: {damage.reason}")

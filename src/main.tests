@@ -119,7 +119,7 @@ test "whatever a key or a value looks like, a command does its job or refuses it
   })
 }
 
-test "only put creates a store" with scenarios {
+test "a command that can add no key creates no store" with scenarios {
   with_tool(() => {
     command = each("get db a", "delete db a", "scan db", "checkpoint db", "check db", "log db")
     expect run_command(command) == failure(2, "there's no store in that folder")

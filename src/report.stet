@@ -74,6 +74,8 @@ fn mismatch(found: Mismatch) -> Text {
   if found.verdict is :differs(at) { "{place}, byte {at}" } else { "{place}, replay failed" }
 }
 
+pub fn committed(line: Int) -> Text { "committed through line {line}\n" }
+
 pub fn census(found: Census) -> Text {
   keys = found.keys.with_noun("key")
   levels = found.levels.with_noun("level")

@@ -2,6 +2,7 @@
 
 must only panic explicitly
 
+import io
 import ./traffic { Request }
 import ./tree
 
@@ -24,7 +25,10 @@ pub table Problem | message: Str {
 
 type Line = request(Request) | commit | checkpoint | empty
 
-pub fn parse(input: [u8]) -> List<Step> fails BadLine {
+// Reads standard input if there's no file.
+pub fn read(file: Path?) -> List<Step> { parse(io.reader_or_stdin(file).read_all()) }
+
+fn parse(input: [u8]) -> List<Step> fails BadLine {
   var steps = List<Step>(), waiting = List<Change>(), rest = input, line = 0
   while not rest.is_empty() {
     line += 1

@@ -6,7 +6,7 @@ import ./operations { OperationKind }
 import ./pager { Pager }
 import ./store { Store }
 import ./tally { Tally }
-import ./traffic { Pattern, Positive, Traffic }
+import ./traffic { Pattern, Positive, Request, Traffic }
 import ./tree
 
 pub data Plan {
@@ -61,14 +61,7 @@ pub fn run(folder: Path, plan: Plan) -> Findings {
     }
 
     batch = min(plan.batch, left)
-    opened.commit(
-      (edit pager) => for _ in 0..batch {
-        match traffic.next() {
-          :put(key, value) => tree.put(edit pager, key, value)
-          :delete(key) => _ = tree.delete(edit pager, key)
-        }
-      }
-    )
+    opened.commit((edit pager) => for _ in 0..batch { perform(edit pager, traffic.next()) })
 
     left -= batch
     findings.commits += 1
@@ -78,6 +71,13 @@ pub fn run(folder: Path, plan: Plan) -> Findings {
   recovered = rehearse_recovery(opened)
   findings.log_bytes += opened.log_size()
   Findings { ..findings, tally: opened.pager.tally, census: compare(recovered, traffic.expected) }
+}
+
+pub fn perform(edit pager: Pager, request: Request) {
+  match request {
+    :put(key, value) => tree.put(edit pager, key, value)
+    :delete(key) => _ = tree.delete(edit pager, key)
+  }
 }
 
 spec fn is_rehearsed() -> Bool {
