@@ -2,6 +2,8 @@
 import server/scenarios { CommandResult, main_host, read_file_bytes, run_command, write_file }
 import ./log_format
 import ./main
+import ./pager { Recorder }
+import ./samples { OffByOne }
 
 fn with_tool(scene: fn()) { scenarios.run(main.main, autostart: false, scene) }
 
@@ -128,5 +130,50 @@ test "a store may take checkpoints before it has any pages" with scenarios {
     expect succeed("apply db", "checkpoint\ncheckpoint\n") == ""
     expect succeed("apply db", "a\t1\ncheckpoint\n") == committed_through([1])
     expect succeed("scan db") == "a\t1\n"
+  })
+}
+
+test "a commit's mismatches are printed just before it, each with its line" with scenarios {
+  with_tool(() => {
+    input = "pear\tgreen\napple\tred\ndelete pear\ncommit\napple\tyellow\n"
+    expect succeed("apply db --fault remove --log-limit 0", input) == """
+      line 3: remove mismatched at page 2, generation 3, byte 4066
+      committed through line 3
+      line 5: remove mismatched at page 2, generation 4, byte 4053
+      committed through line 5
+
+      """
+    expect succeed("log db") == "commit  page  generation  description  bytes\n"
+  })
+}
+
+test "faults work on an existing store, for that run only" with scenarios {
+  option = each("--all-faults", "--fault insert --fault remove")
+  with_tool(() => {
+    _ = succeed("apply db", "a\t1\nb\t2\n")
+    printed = succeed("apply db {option}", "a\tlonger\n\ndelete b\nz\t3\n")
+    expect printed.lines().map(line => "{line.cut_text(" at page 2, ").0}") == [
+      "line 1: remove mismatched",
+      "line 1: insert mismatched",
+      "line 3: remove mismatched",
+      "committed through line 4",
+    ]
+
+    expect succeed("apply db", "delete z\n") == committed_through([1])
+    expect succeed("scan db") == "a\tlonger\n"
+  })
+}
+
+test "a mismatch that wasn't planted doesn't stop the run, but makes its exit code 4"
+    with scenarios, Recorder = OffByOne {} {
+  with_tool(() => {
+    expect run_command("apply db", "a\t1\ndelete a\ncommit\nb\t2\n") == CommandResult {
+      exit_code: 4,
+      stdout: "line 2: remove mismatched at page 2, generation 2, replay failed\n"
+        + committed_through([2, 4]),
+      stderr: "selflog: a description with no planted fault didn't replay correctly\n",
+    }
+
+    expect succeed("scan db") == "b\t2\n"
   })
 }

@@ -5,9 +5,9 @@ import server/scenarios {
 }
 import ./log_format { LogContents, LogHeader }
 import ./logger { Logger, Version }
-import ./operations { Operation }
 import ./page { blank_page, page_size }
 import ./pager { Recorder }
+import ./samples { OffByOne }
 
 fn with_tool(scene: fn()) { scenarios.run(main, autostart: false, scene) }
 
@@ -514,16 +514,6 @@ test "a workload reports its mismatches and sizes" with scenarios {
 }
 
 const expected_report: Str = embed "golden/workload.txt"
-
-// A mistake that nobody planted: the record of a remove names the next slot.
-type OffByOne {}
-
-OffByOne is Recorder {
-  fn describe(self, operation: Operation, edit out: List<u8>, is_faulty: Bool) {
-    recorded = if operation is :remove(slot) { Operation.remove(slot + 1) } else { operation }
-    operations.describe(recorded, edit out, is_faulty)
-  }
-}
 
 test "put and delete warn of a wrong record, and still succeed"
     with scenarios, Recorder = OffByOne {} {

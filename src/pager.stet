@@ -7,7 +7,7 @@ import ./logger { Commit, Generation, Logger, Record, Version }
 import ./operations { Operation, OperationKind }
 import ./page { Damaged, Page, PageNumber, blank_page }
 import ./page_file { PageFile }
-import ./tally { Outcome, Tally }
+import ./tally { Mismatch, Outcome, Tally }
 
 // Pages are numbered from 1 to `page_count`.
 pub type Pager {
@@ -16,6 +16,7 @@ pub type Pager {
   pub readonly logger: Logger,
   pub readonly page_count: PageNumber,
   pub readonly tally: Tally = Tally {},
+  pub readonly mismatches: List<Mismatch> = [],  // Those since the last commit, in order.
   pub faulty: List<OperationKind> = [],  // The operations whose records ask for a faulty replay.
 }
 
@@ -229,10 +230,15 @@ fn Pager.perform(edit self, number: PageNumber, before: Version, operation: Oper
 
   trials = @logger.log(number, before, after, operation_record)
   record = @logger.pending.last() else panic("the logger made no record")
-  @tally.add(Outcome { kind, is_faulty, needed_image, record, trials })
+  outcome = Outcome { kind, is_faulty, needed_image, record, trials }
+  @tally.add(outcome)
+  @mismatches.append(outcome.mismatches())
 }
 
-pub fn Pager.take_commit(edit self) -> Commit { @logger.take_commit() }
+pub fn Pager.take_commit(edit self) -> Commit {
+  @mismatches.clear()
+  @logger.take_commit()
+}
 
 // Writes the changed pages to their file. The caller then has to start a log with the new header.
 pub fn Pager.write_checkpoint(edit self, log_end: Size) {

@@ -74,6 +74,11 @@ fn mismatch(found: Mismatch) -> Text {
   if found.verdict is :differs(at) { "{place}, byte {at}" } else { "{place}, replay failed" }
 }
 
+pub fn mismatch_in_line(line: Int, found: Mismatch) -> Text {
+  name = if found.method is :operation { found.kind.name } else { found.method.name }
+  "line {line}: {name} mismatched at {mismatch(found)}\n"
+}
+
 pub fn committed(line: Int) -> Text { "committed through line {line}\n" }
 
 pub fn census(found: Census) -> Text {

@@ -2,6 +2,7 @@
 import ./node { Cell, Header }
 import ./operations { Operation, OperationKind }
 import ./page { Page, blank_page, page_size }
+import ./pager { Recorder }
 
 pub const long_value: [u8; 300] = ['n'; 300]
 
@@ -57,4 +58,14 @@ pub fn scribbled(before: Page, scribbles: [Scribble]) -> Page {
   }
 
   page
+}
+
+// A mistake that nobody planted: the record of a remove names the next slot.
+pub data OffByOne {}
+
+pub OffByOne is Recorder {
+  fn describe(self, operation: Operation, edit out: List<u8>, is_faulty: Bool) {
+    recorded = if operation is :remove(slot) { Operation.remove(slot + 1) } else { operation }
+    operations.describe(recorded, edit out, is_faulty)
+  }
 }

@@ -11,7 +11,14 @@ pub data Amount { records: Int = 0, bytes: Int = 0 }
 // taken with only this method, and an image wherever it didn't match.
 pub data MethodTotals { matched: Int = 0, logged: Amount = Amount {}, bytes_alone: Int = 0 }
 
-pub data Mismatch { number: PageNumber, generation: Generation, verdict: Verdict }
+// A description that didn't replay to the page that an operation made.
+pub data Mismatch {
+  kind: OperationKind,
+  method: Method,
+  number: PageNumber,
+  generation: Generation,
+  verdict: Verdict,
+}
 
 pub data OperationTotals { changes: Int = 0, mismatches: Int = 0, first_mismatch: Mismatch? = none }
 
@@ -50,11 +57,7 @@ pub fn Tally.add(edit self, outcome: Outcome) {
     if trial.method is not :operation or not outcome.is_faulty { @unplanned_mismatches += 1 }
     if trial.method is :operation {
       totals.mismatches += 1
-      totals.first_mismatch = totals.first_mismatch else Mismatch {
-        number: record.number,
-        generation: record.generation,
-        verdict: trial.verdict,
-      }
+      totals.first_mismatch = totals.first_mismatch else outcome.mismatch(trial)
     }
   }
 
@@ -70,6 +73,20 @@ pub fn Tally.add(edit self, outcome: Outcome) {
 }
 
 pub fn Tally.changes(self) -> Int { @by_operation.sum(totals => totals.changes) }
+
+pub fn Outcome.mismatches(self) -> List<Mismatch> {
+  @trials.filter(trial => trial.verdict is not :matches).map(trial => @mismatch(trial))
+}
+
+fn Outcome.mismatch(self, trial: Trial) -> Mismatch {
+  Mismatch {
+    kind: @kind,
+    method: trial.method,
+    number: @record.number,
+    generation: @record.generation,
+    verdict: trial.verdict,
+  }
+}
 
 fn Amount.add(edit self, record: Record) {
   @records += 1
