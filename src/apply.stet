@@ -2,16 +2,18 @@
 
 import cli
 import io
+import ./audit
 import ./operations { OperationKind }
 import ./report
 import ./script { Batch }
 import ./store { Store }
-import ./workload { Broken }
+import ./workload { Broken, Findings }
 
 pub data Options {
   log_limit: Size = store.default_log_limit,  // take a checkpoint when the log reaches this size
   fault: List<OperationKind>,                 // use this operation's faulty replay
   all_faults: Bool,                           // use every faulty replay
+  report: Bool,                               // end with a report, as a workload does
 }
 
 pub Options is cli.Cli { log_limit as "--log-limit BYTES" }
@@ -20,27 +22,42 @@ fn Options.faulty(self) -> List<OperationKind> {
   if @all_faults { OperationKind.all } else { @fault }
 }
 
+// `findings` has the bytes of the logs that have been replaced, and `counted_from` is where this
+// run's own bytes start in the current one.
+type Run { opened: Store, options: Options, counted_from: Size, findings: Findings = Findings {} }
+
 pub fn run(folder: Path, file: Path?, options: Options) {
   // This comes before the store is locked, since the input may come from a scan of it.
   steps = script.read(file)
 
-  var opened = store.open_or_create(folder, options.log_limit)
-  opened.plant_faults(options.faulty())
+  var current = Run.start(folder, options)
   for step in steps {
     match step {
-      :commit(batch) => commit(edit opened, batch)
-      :checkpoint => opened.checkpoint()
+      :commit(batch) => {
+        // The store would take this itself, but wouldn't count it or rehearse recovery first.
+        current.checkpoint_if_full()
+        current.commit(batch)
+      }
+      :checkpoint => current.checkpoint()
     }
   }
 
   // Otherwise every reader would replay a full log, until the next writer came.
-  if steps.last() is some(:commit(_)) and opened.is_log_full() { opened.checkpoint() }
-  if opened.pager.tally.unplanned_mismatches > 0 { fail Broken.unplanned_mismatch }
+  if steps.last() is some(:commit(_)) { current.checkpoint_if_full() }
+  if options.report { current.print_report() }
+  if current.opened.pager.tally.unplanned_mismatches > 0 { fail Broken.unplanned_mismatch }
 }
 
-fn commit(edit opened: Store, batch: Batch) {
+fn Run.start(folder: Path, options: Options) -> Run {
+  var opened = store.open_or_create(folder, options.log_limit)
+  opened.plant_faults(options.faulty())
+  counted_from = if opened.is_new { 0 } else { opened.log_size() }
+  Run { opened, options, counted_from }
+}
+
+fn Run.commit(edit self, batch: Batch) {
   var output = ""
-  opened.commit(
+  @opened.commit(
     (edit pager) => for change in batch {
       earlier = pager.mismatches.size
       workload.perform(edit pager, change.request)
@@ -52,4 +69,26 @@ fn commit(edit opened: Store, batch: Batch) {
 
   output.add(report.committed(batch[batch.size - 1].line))
   io.write_stdout(output)
+  @findings.operations += batch.size
+  @findings.commits += 1
+}
+
+fn Run.checkpoint_if_full(edit self) {
+  if @opened.is_log_full() { @checkpoint() }
+}
+
+fn Run.checkpoint(edit self) {
+  if @options.report { _ = workload.rehearse_recovery(@opened) }
+  @findings.log_bytes = @log_bytes()
+  @opened.checkpoint()
+  @counted_from = 0
+  @findings.checkpoints += 1
+}
+
+fn Run.log_bytes(self) -> Int { @findings.log_bytes + @opened.log_size() - @counted_from }
+
+fn Run.print_report(self) {
+  census = audit.run(workload.rehearse_recovery(@opened))
+  found = Findings { ..@findings, log_bytes: @log_bytes(), tally: @opened.pager.tally, census }
+  io.write_stdout("\n{report.findings(found, @options.faulty())}")
 }

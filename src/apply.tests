@@ -4,6 +4,7 @@ import ./log_format
 import ./main
 import ./pager { Recorder }
 import ./samples { OffByOne }
+import ./traffic { Traffic }
 
 fn with_tool(scene: fn()) { scenarios.run(main.main, autostart: false, scene) }
 
@@ -175,5 +176,116 @@ test "a mismatch that wasn't planted doesn't stop the run, but makes its exit co
     }
 
     expect succeed("scan db") == "b\t2\n"
+  })
+}
+
+test "a report counts this run alone, but checks the whole store" with scenarios {
+  first = "ayctuhhdurqiivoqlhymtcuwlcjysuswilthsjlkwqllfewsbyvtwztthwddiytnavjgklilb"
+  second = "hshsvxuebwqyjdvphlyjeitxlrhfbsqtfuiilmwuvexxqntvkt"
+    + "lnooeltlesvcfqpnwvjnuorrhcsxyxlgapwpoaonrgywilw"
+
+  with_tool(() => {
+    _ = succeed("apply db", "key0000000000\t{first}\nkey0000000001\t{second}\n")
+    expect succeed("apply db --report", "key0000000002\tlkojqnyvadhqubgklooagzwktfz\n") == """
+      committed through line 1
+
+      1 operation in 1 commit made 1 page change and 0 checkpoints
+
+      description         matched  logged  bytes  bytes if used alone
+      image                     1       0      0                  269
+      difference                1       0      0                   58
+      moves                     1       0      0                   51
+      operation                 1       1     45                   45
+      all four                          1     45
+      required images                   0      0
+      headers, checksums                      41
+      whole log                         1     86
+
+      operation  changes  mismatches  first mismatch  planted fault
+      format           0           0  -               -
+      insert           1           0  -               -
+      remove           0           0  -               -
+      overwrite        0           0  -               -
+      compact          0           0  -               -
+      truncate         0           0  -               -
+      append           0           0  -               -
+      link             0           0  -               -
+
+      recovery reproduced every page from every log
+      sound: 3 keys, 1 level, 2 pages (0 free)
+
+      """
+  })
+}
+
+// The words of the first line that starts with this, with one space between them.
+fn row(printed: Str, title: Str) -> Text {
+  (printed.lines().first_where(line => line.starts_with(title)) else "").words().list().join(" ")
+}
+
+test "a report counts the header of each log that the run started, and no other" with scenarios {
+  with_tool(() => {
+    printed = succeed("apply db --report")
+    expect printed.starts_with(
+      "\n0 operations in 0 commits made 0 page changes and 0 checkpoints\n"
+    )
+    expect row(printed, "whole log") == "whole log 0 32"
+    expect row(succeed("apply db --report"), "whole log") == "whole log 0 0"
+
+    // From here on, a header lists two pages.
+    _ = succeed("put db a 1")
+    write_file("db/log", saved_log() + "torn".bytes)
+    outcome = run_command("apply db --report", "delete b\ncheckpoint\ncheckpoint\n")
+    expect outcome.exit_code == 0 and outcome.stderr.count("dropped the log's end") == 1
+    expect row(outcome.stdout, "1")
+      == "1 operation in 1 commit made 0 page changes and 2 checkpoints"
+    expect row(outcome.stdout, "whole log") == "whole log 0 80"
+  })
+}
+
+// The same puts, deletes and commits as `workload --operations 900 --keys 200` makes.
+fn workload_as_input() -> Text {
+  var traffic = Traffic.new(:mixed, 200, 1), input = ""
+  for count in 1..=900 {
+    match traffic.next() {
+      :put(key, value) => input.add(report.entry(key, value))
+      :delete(key) => input.add("delete {key.utf8_lossy()}\n")
+    }
+
+    if count % 100 == 0 { input.add("commit\n") }
+  }
+
+  input
+}
+
+// With neither limit does the last commit fill the log.
+test "a workload's own changes give its report" with scenarios {
+  (options, checkpoints) = each(("--fault remove", 0), ("--all-faults --log-limit 60000", 2))
+  with_tool(() => {
+    expected = succeed("workload model --operations 900 --keys 200 {options}")
+    printed = succeed("apply db --report {options}", workload_as_input())
+    (progress, rest) = printed.cut_text("\n\n")
+    expect rest == expected.replace("mixed ", "") and checkpoints_taken() == checkpoints
+    expect succeed("scan db") == succeed("scan model")
+    for kind in OperationKind.all {
+      expect row(expected.cut_text("planted fault").1 else "", kind.name).words().get(2)
+        == "{progress.count(": {kind.name} mismatched")}"
+    }
+  })
+}
+
+test "only a report reads pages that the changes don't need" with scenarios {
+  with_tool(() => {
+    _ = succeed("apply db", "a\t1\ncheckpoint\n")
+    var pages = read_file_bytes("db/pages") else panic("there are no pages")
+    pages[5000] ^= 1
+    write_file("db/pages", pages)
+
+    expect succeed("apply db", "b\t2\n") == committed_through([1])
+    expect run_command("apply db --report", "c\t3\n") == CommandResult {
+      exit_code: 3,
+      stdout: committed_through([1]),
+      stderr: "selflog: the store is damaged: page 1 is corrupt\n",
+    }
   })
 }

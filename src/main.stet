@@ -117,7 +117,7 @@ fn run(command: Command) {
     :log(folder) => io.write_stdout(report.records(store.snapshot(folder.path()).log))
     :workload(folder, plan) => {
       findings = workload.run(folder.path(), plan)
-      io.write_stdout(report.findings(plan, findings))
+      io.write_stdout(report.findings(findings, plan.faulty(), plan.pattern))
       if findings.tally.unplanned_mismatches > 0 { fail Broken.unplanned_mismatch }
     }
   }

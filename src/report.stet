@@ -7,16 +7,19 @@ import ./faults
 import ./log_format { LogContents }
 import ./operations { OperationKind }
 import ./tally { Amount, Mismatch, Tally }
-import ./workload { Findings, Plan }
+import ./traffic { Pattern }
+import ./workload { Findings }
 
-pub fn findings(plan: Plan, found: Findings) -> Text {
-  operations = plan.operations.with_noun("{plan.pattern.name} operation")
+// Only a workload has a pattern.
+pub fn findings(found: Findings, faulty: [OperationKind], pattern: Pattern? = none) -> Text {
+  noun = if pattern is some(known) { "{known.name} operation" } else { "operation" }
+  operations = found.operations.with_noun(noun)
   commits = found.commits.with_noun("commit")
   changes = found.tally.changes().with_noun("page change")
   sections: List<Text> = [
     "{operations} in {commits} made {changes} and {found.checkpoints.with_noun("checkpoint")}\n",
     sizes(found),
-    mismatches(found.tally, plan.faulty()),
+    mismatches(found.tally, faulty),
     "recovery reproduced every page from every log\n{census(found.census)}",
   ]
 

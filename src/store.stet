@@ -24,6 +24,7 @@ pub type Store {
   log: io.Appender,
   log_limit: Size,
   pub readonly pager: Pager,
+  pub readonly is_new: Bool,  // Whether opening it created it.
 
   // After a failure, memory may be ahead of the files, and only opening the store again mends that.
   has_failed: Bool = false,
@@ -92,23 +93,25 @@ fn remove_unsynced_mark(folder: Path) {
 // The store takes a checkpoint whenever its log reaches `log_limit`.
 pub fn open(folder: Path, log_limit: Size = default_log_limit) -> Store {
   lock = lock_folder(folder, shared: false)
-  resume(lock, folder, read_log(folder) else fail NoStore {}, log_limit)
+  resume(lock, folder, read_log(folder) else fail NoStore {}, log_limit, is_new: false)
 }
 
 pub fn create(folder: Path, log_limit: Size = default_log_limit) -> Store {
   io.make_folders(folder)
   lock = lock_folder(folder, shared: false)
   if read_log(folder) is not none { fail StoreExists {} }
-  resume(lock, folder, first_header().encode(), log_limit)
+  resume(lock, folder, first_header().encode(), log_limit, is_new: true)
 }
 
 pub fn open_or_create(folder: Path, log_limit: Size = default_log_limit) -> Store {
   io.make_folders(folder)
   lock = lock_folder(folder, shared: false)
-  resume(lock, folder, read_log(folder) else first_header().encode(), log_limit)
+  saved = read_log(folder)
+  is_new = saved is none
+  resume(lock, folder, saved else first_header().encode(), log_limit, is_new)
 }
 
-fn resume(take lock: io.Lock, folder: Path, saved: [u8], log_limit: Size) -> Store {
+fn resume(take lock: io.Lock, folder: Path, saved: [u8], log_limit: Size, is_new: Bool) -> Store {
   claim before io.save(_, _, _) { Pager.recover returned _ }
   claim before io.save(_, _, _) {
     after log_format.parse(found) returned log {
@@ -124,7 +127,7 @@ fn resume(take lock: io.Lock, folder: Path, saved: [u8], log_limit: Size) -> Sto
 
   // An earlier writer's mark has now done its job, and may be a file that this user can't open.
   remove_unsynced_mark(folder)
-  Store { lock, folder, log, log_limit, pager }
+  Store { lock, folder, log, log_limit, pager, is_new }
 }
 
 pub fn Store.plant_faults(edit self, kinds: [OperationKind]) { @pager.faulty = copy kinds }

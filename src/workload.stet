@@ -23,6 +23,7 @@ pub data Plan {
 pub Plan is cli.Cli { pattern as "--pattern", log_limit as "--log-limit BYTES" }
 
 pub data Findings {
+  operations: Int = 0,
   commits: Int = 0,
   checkpoints: Int = 0,
   log_bytes: Int = 0,
@@ -30,7 +31,7 @@ pub data Findings {
   census: Census = Census {},
 }
 
-// The bugs in the engine that a workload can show.
+// The bugs in the engine that a workload or `apply` can show.
 pub table Broken     | message: Str {
   pages_differ       | "recovery didn't reproduce the pages"
   keys_differ        | "the recovered keys and values aren't those that were put"
@@ -64,6 +65,7 @@ pub fn run(folder: Path, plan: Plan) -> Findings {
     opened.commit((edit pager) => for _ in 0..batch { perform(edit pager, traffic.next()) })
 
     left -= batch
+    findings.operations += batch
     findings.commits += 1
   }
 
@@ -84,7 +86,7 @@ spec fn is_rehearsed() -> Bool {
   rehearse_recovery never failed and after Store.commit returned _ { rehearse_recovery returned _ }
 }
 
-fn rehearse_recovery(opened: Store) -> Pager {
+pub fn rehearse_recovery(opened: Store) -> Pager {
   claim if succeeds {
     Store.recover_again returned _ and every number, version in opened.pager.logger.changed {
       result.logger.changed.get(number) == version
