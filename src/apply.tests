@@ -1,5 +1,8 @@
 // These tests run the real main on a simulated machine.
-import server/scenarios { CommandResult, main_host, read_file_bytes, run_command, write_file }
+import server/scenarios {
+  CommandResult, check_concurrent, main_host, power_loss, read_file_bytes, run_command,
+  start_command, write_file,
+}
 import ./log_format
 import ./main
 import ./pager { Recorder }
@@ -287,5 +290,90 @@ test "only a report reads pages that the changes don't need" with scenarios {
       stdout: committed_through([1]),
       stderr: "selflog: the store is damaged: page 1 is corrupt\n",
     }
+  })
+}
+
+test "whatever fails, the store has every commit that was printed, and at most one more"
+    with scenarios {
+  input = "a\t1\nb\t1\ncommit\ndelete a\nb\t{long_value}\ncheckpoint\nc\t3\ndelete b\n"
+  states: List<Text> = ["", "a\t1\nb\t1\n", "b\t{long_value}\n", "c\t3\n"]
+  options = each("", "--log-limit 0 --all-faults --report")
+  with_tool(() => {
+    outcome = simulate(() => run_command("apply db {options}", input))
+    if each(false, true) { power_loss() }
+
+    printed = outcome.stdout.count("committed through")
+    expect printed == 3 or outcome.exit_code != 0
+    expect states[printed..].first_items(2).has(run_command("scan db").stdout)
+    expect run_command("check db").exit_code == if exists("db/log") { 0 } else { 2 }
+  })
+}
+
+const long_value = "v".repeat(5000)
+
+test "a commit that can't be printed is the last" with scenarios {
+  with_tool(() => {
+    process = start_command("apply db")
+    process.close_output()
+    process.type_text("a\t1\ncommit\nb\t2\n")
+    process.close_input()
+    expect process.wait_for_exit(10s) == 2 and succeed("scan db") == "a\t1\n"
+  })
+}
+
+test "while it waits for input, it holds up no other command" with scenarios {
+  with_tool(() => {
+    process = start_command("apply db")
+    process.type_text("a\t1\ncommit\n")
+    expect process.wait_for_exit(1s) is none
+    expect succeed("put db b 2") == "" and succeed("scan db") == "b\t2\n"
+
+    process.close_input()
+    expect process.wait_for_exit(10s) == 0 and succeed("scan db") == "a\t1\nb\t2\n"
+  })
+}
+
+test "no other command comes between its commits" with scenarios {
+  second = each("scan db", "put db a 9", "apply db second.txt")
+  with_tool(() => {
+    _ = succeed("put db z 0")
+    write_file("first.txt", "a\t1\ncheckpoint\nb\t1\ncommit\nc\t1\n")
+    write_file("second.txt", "c\t2\ncommit\nb\t2\ncommit\na\t2\n")
+    check_concurrent("apply db first.txt", second, reads: ["scan db", "log db"])
+  })
+}
+
+type SampleKey = red | green | blue
+type SampleLine = put(SampleKey, size: ValueSize) | delete(SampleKey) | commit | checkpoint | empty
+type ValueSize = Int where 0 <= it <= 5000
+
+test "it agrees with a plain map" (lines: List<SampleLine>, log_limit: u16) with scenarios {
+  var input = "", model = Map<Text, Text>(), commit_ends = List<Int>(), is_waiting = false
+  for index, line in lines {
+    match line {
+      :put(key, size) => {
+        model[key.name] = "v".repeat(size)
+        input.add("{key.name}\t{model[key.name]}\n")
+      }
+      :delete(key) => {
+        _ = model.swap_remove(key.name)
+        input.add("delete {key.name}\n")
+      }
+      :commit => input.add("commit\n")
+      :checkpoint => input.add("checkpoint\n")
+      :empty => input.add("\n")
+    }
+
+    if line is :commit | :checkpoint { is_waiting = false }
+    if line is :put(_, _) | :delete(_) {
+      if is_waiting { _ = commit_ends.pop() }
+      commit_ends.push(index + 1)
+      is_waiting = true
+    }
+  }
+
+  with_tool(() => {
+    expect succeed("apply db --log-limit {log_limit}", input) == committed_through(commit_ends)
+    expect succeed("scan db") == model.map((key, value) => "{key}\t{value}\n").sorted().join("")
   })
 }
