@@ -5,7 +5,7 @@ import io
 import ./audit
 import ./operations { OperationKind }
 import ./report
-import ./script { Batch }
+import ./script { Batch, Step }
 import ./store { Store }
 import ./workload { Broken, Findings }
 
@@ -27,23 +27,27 @@ fn Options.faulty(self) -> List<OperationKind> {
 type Run { opened: Store, options: Options, counted_from: Size, findings: Findings = Findings {} }
 
 pub fn run(folder: Path, file: Path?, options: Options) {
-  // This comes before the store is locked, since the input may come from a scan of it.
-  steps = script.read(file)
+  // The store isn't touched until all of the input has been read and accepted. That input may come
+  // from a scan of the same store, which a lock would hold up.
+  claim before store.open_or_create(_, _) { script.read returned _ }
+  claim never uses files except [files.read, store.open_or_create, Store.commit, Store.checkpoint]
+  claim io.lock.calls.size <= 1
 
-  var current = Run.start(folder, options)
-  for step in steps {
-    match step {
-      :commit(batch) => {
-        // The store would take this itself, but wouldn't count it or rehearse recovery first.
-        current.checkpoint_if_full()
-        current.commit(batch)
-      }
-      :checkpoint => current.checkpoint()
-    }
+  // A commit doesn't begin until every earlier one has succeeded and been printed.
+  claim before Store.commit(_, _) {
+    Store.commit never failed and after Store.commit returned _ { io.write_stdout returned _ }
   }
 
-  // Otherwise every reader would replay a full log, until the next writer came.
-  if steps.last() is some(:commit(_)) { current.checkpoint_if_full() }
+  // For a report, no log is replaced or left until recovery from it has been rehearsed.
+  claim before Store.checkpoint(_) {
+    if options.report { workload.is_rehearsed() }
+  } except [Store.commit]
+
+  claim if succeeds and options.report { workload.is_rehearsed() }
+
+  steps = script.read(file)
+  var current = Run.start(folder, options)
+  current.perform(steps)
   if options.report { current.print_report() }
   if current.opened.pager.tally.unplanned_mismatches > 0 { fail Broken.unplanned_mismatch }
 }
@@ -55,7 +59,37 @@ fn Run.start(folder: Path, options: Options) -> Run {
   Run { opened, options, counted_from }
 }
 
+fn Run.perform(edit self, steps: [Step]) {
+  claim if succeeds {
+    Store.commit never failed and Store.commit.calls.size == steps.count(step => step is :commit(_))
+  }
+
+  claim if succeeds {
+    workload.rehearse_recovery never failed and @options == old @options
+  }
+
+  for done, step in steps {
+    invariant Store.commit.calls.size == steps[..done].count(earlier => earlier is :commit(_))
+
+    match step {
+      :commit(batch) => {
+        // The store would take this itself, but wouldn't count it or rehearse recovery first.
+        @checkpoint_if_full()
+        @commit(batch)
+      }
+      :checkpoint => @checkpoint()
+    }
+  }
+
+  // Otherwise every reader would replay a full log, until the next writer came.
+  if steps.last() is some(:commit(_)) { @checkpoint_if_full() }
+}
+
 fn Run.commit(edit self, batch: Batch) {
+  // Nothing is printed of a commit until it's durable.
+  claim before io.write_stdout(_) { Store.commit returned _ }
+  claim if succeeds { Store.commit.calls.size == 1 and Store.commit never failed }
+
   var output = ""
   @opened.commit(
     (edit pager) => for change in batch {
@@ -88,6 +122,8 @@ fn Run.checkpoint(edit self) {
 fn Run.log_bytes(self) -> Int { @findings.log_bytes + @opened.log_size() - @counted_from }
 
 fn Run.print_report(self) {
+  claim if succeeds { workload.rehearse_recovery returned _ }
+
   census = audit.run(workload.rehearse_recovery(@opened))
   found = Findings { ..@findings, log_bytes: @log_bytes(), tally: @opened.pager.tally, census }
   io.write_stdout("\n{report.findings(found, @options.faulty())}")

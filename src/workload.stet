@@ -82,7 +82,7 @@ pub fn perform(edit pager: Pager, request: Request) {
   }
 }
 
-spec fn is_rehearsed() -> Bool {
+pub spec fn is_rehearsed() -> Bool {
   rehearse_recovery never failed and after Store.commit returned _ { rehearse_recovery returned _ }
 }
 
