@@ -6,6 +6,7 @@ import ./candidates { Method }
 import ./faults
 import ./log_format { LogContents }
 import ./operations { OperationKind }
+import ./script
 import ./tally { Amount, Mismatch, Tally }
 import ./traffic { Pattern }
 import ./workload { Findings }
@@ -114,12 +115,21 @@ pub fn records(log: LogContents) -> Text {
 pub fn entry(key: [u8], value: [u8]) -> Text { "{escaped(key)}\t{escaped(value)}\n" }
 
 fn escaped(bytes: [u8]) -> Text {
+  claim script.meaning(result.bytes) == bytes
+
   var out = "", at = 0
   while at < bytes.size {
+    invariant script.meaning(out.bytes) == bytes[..at]
+
     if bytes.decode_char(at) is some((char, size)) and is_plain(char) {
+      prove "{char}".bytes == bytes[at..at + size]
+      proof script.plain_bytes_mean_themselves(bytes[at..at + size])
+      proof script.meanings_join(out.bytes, bytes[at..at + size])
       out.push_char(char)
       at += size
     } else {
+      spec escape = "\\x{Int(bytes[at]).hex(2)}".bytes
+      proof script.meanings_join(out.bytes, escape)
       out.add("\\x{Int(bytes[at]).hex(2)}")
       at += 1
     }

@@ -3,6 +3,7 @@
 must only panic explicitly
 
 import io
+import ./report
 import ./traffic { Request }
 import ./tree
 
@@ -72,8 +73,15 @@ fn parse_key(text: [u8]) -> List<u8> fails Problem {
 }
 
 fn unescape(text: [u8]) -> List<u8> fails Problem {
+  claim if succeeds { meaning(text) == result } else { meaning(text) is none }
+
   var bytes = List<u8>(), at = 0
   while at < text.size {
+    invariant match meaning(text[at..]) {
+      some(rest) => meaning(text) == bytes + rest
+      none => meaning(text) is none
+    }
+
     if text[at] < ' ' { fail :control_byte }
     if text[at] == '\\' {
       bytes.push(escaped_byte(text[at..]) else fail :bad_escape)
@@ -91,4 +99,43 @@ fn unescape(text: [u8]) -> List<u8> fails Problem {
 fn escaped_byte(text: [u8]) -> u8? {
   ['\\', 'x', high, low, ..] = text else return none
   u8(16 * (try high.to_digit(16)) + (try low.to_digit(16)))
+}
+
+// The bytes that a key's or a value's text stands for, or none if it's bad.
+pub spec fn meaning(text: [u8]) -> [u8]? {
+  claim if result is not none {
+    every byte in text { byte >= 32 }
+  }
+
+  match text {
+    [] => []
+    ['\\', 'x', high, low, ..] =>
+      [u8(16 * (try high.to_digit(16)) + (try low.to_digit(16)))] + try meaning(text[4..])
+    ['\\' | 0..=31, ..] => none
+    [first, ..] => [first] + try meaning(text[1..])
+  }
+}
+
+pub proof fn meanings_join(first: [u8], second: [u8]) {
+  claim if meaning(first) is some(start) and meaning(second) is some(end) {
+    meaning(first + second) == start + end
+  }
+
+  if first.size >= 1 { meanings_join(first[1..], second) }
+  if first.size >= 4 { meanings_join(first[4..], second) }
+}
+
+pub proof fn plain_bytes_mean_themselves(text: [u8]) {
+  require every byte in text { byte >= 32 and byte != '\\' }
+  claim meaning(text) == text
+}
+
+// What `scan` prints for a key is one line, which is a put of the same bytes.
+pub proof fn an_entry_reads_back(key: [u8], value: [u8]) {
+  require key.size <= 1000
+  claim report.entry(key, value).bytes.cut('\n') is (text, some([]))
+    and parse_line(text) succeeds
+    and parse_line(text) is :request(:put(read_key, read_value))
+    and read_key == key
+    and read_value == value
 }
