@@ -449,6 +449,15 @@ test "an old store's next checkpoint protects every page, written or not" with s
   })
 }
 
+test "apply counts none of an old store's log, and the header that converts it" with scenarios {
+  with_old_store(() => {
+    outcome = run_command("apply db --report", "checkpoint\n")
+    row = outcome.stdout.lines().first_where(line => line.starts_with("whole log")) else ""
+    expect outcome.exit_code == 0 and row.words().last() == "{file_bytes("db/log").size}"
+    expect file_bytes("db/log").starts_with("selflog2") and succeed("get db a") == "1\n"
+  })
+}
+
 test "an old store's corrupt page doesn't stop a checkpoint, and stays refused" with scenarios {
   with_old_store(() => {
     // An older copy of the second leaf, so that it's still wrong once the bit is flipped back.

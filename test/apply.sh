@@ -22,6 +22,14 @@ printf 'caf\351\t\377\177\n' > pipe &
 "$PROGRAM" apply bytes pipe > /dev/null
 [ "$("$PROGRAM" scan bytes)" = "$(printf 'caf\\xe9\t\\xff\\x7f')" ]
 
+# It stops if it can't warn of a dropped end.
+printf torn >> bytes/log
+cp bytes/log torn
+code=0
+printf 'a\t1\n' | "$PROGRAM" apply bytes 2>&- || code=$?
+[ "$code" -eq 2 ]
+cmp bytes/log torn
+
 # Each commit adds 50 keys, so the keys say how far a killed run got.
 awk '{ print } NR % 50 == 0 { print "commit" }' entries > commits
 "$PROGRAM" apply killed --log-limit 100000 < commits > printed &
