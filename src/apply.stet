@@ -29,7 +29,7 @@ type Run { opened: Store, options: Options, counted_from: Size, findings: Findin
 pub fn run(folder: Path, file: Path?, options: Options) {
   // The store isn't touched until all of the input has been read and accepted. That input may come
   // from a scan of the same store, which a lock would hold up.
-  claim before store.open_or_create(_, _) { script.read returned _ }
+  claim before store.open_or_create(_, _) { script.read returned _ and script.parse returned _ }
   claim never uses files except [files.read, store.open_or_create, Store.commit, Store.checkpoint]
   claim io.lock.calls.size <= 1
 
