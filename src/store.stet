@@ -43,6 +43,9 @@ pub fn snapshot(folder: Path) -> Snapshot {
   saved = read_log(folder) else fail NoStore {}
   (log, pager) = recover(folder, saved, is_writer: false)
   make_log_durable(folder, saved)
+
+  // The writer that created an empty store may have stopped before it had synced the log's name.
+  if pager.page_count == 0 { sync_if_writable(folder) }
   Snapshot { lock, log, pager }
 }
 
@@ -77,8 +80,13 @@ fn make_log_durable(folder: Path, saved: [u8]) {
     } catch io.Error { reason: :read_only | :denied | :full, .. } {}
   }
 
-  // Earlier builds left no mark. A disk that can't be written has nothing to sync.
-  io.sync("{folder}/log") catch io.Error { reason: :read_only | :unsupported, .. } {}
+  // Earlier builds left no mark.
+  sync_if_writable("{folder}/log")
+}
+
+// A disk that can't be written has nothing to sync.
+fn sync_if_writable(path: Path) {
+  io.sync(path) catch io.Error { reason: :read_only | :unsupported, .. } {}
 }
 
 // This empty file is there from before a commit is written until its sync has succeeded. It needn't

@@ -234,6 +234,18 @@ test "a commit that a reader saw after its sync failed survives a power cut" {
   expect links() == (1, 1)
 }
 
+test "an empty store that a reader saw survives a power cut" {
+  // This leaves the store as its first writer does, if that's killed just before it syncs the
+  // folder.
+  io.make_folders("db")
+  io.save("db/new", first_header().encode())
+  io.rename("db/new", "db/log", durable: false)
+
+  expect snapshot("db").pager.page_count == 0
+  Disk.restart(each(0..4))
+  expect snapshot("db").pager.page_count == 0
+}
+
 // Fails each file call of an open, two commits and a checkpoint, along with each of the next few.
 fn fail_writer_twice() {
   _ = two_pages()
