@@ -12,13 +12,47 @@ A key-value store whose log records check themselves. For each change to a page 
     ./selflog delete fruit pear
     ./selflog put fruit -- fig -h # a key or a value that starts with a dash follows --
     ./selflog scan fruit          # every key and value, in order
+    ./selflog apply fruit FILE    # many changes, from FILE or else standard input
     ./selflog log fruit           # the records since the last checkpoint
     ./selflog checkpoint fruit    # moves them into the page file
     ./selflog check fruit         # verifies the whole tree
 
 A store is a folder with two files, `log` and `pages`. Every command begins by recovering from them. An empty third, `log.unsynced`, marks a commit that may not have reached the disk.
 
-The exit code is 1 for a key that `get` doesn't find, 2 for a wrong command line or a failed file operation, 3 for a damaged store, and 4 if a workload finds a bug that wasn't planted.
+The exit code is 1 for a key that `get` doesn't find, 2 for a wrong command line, a bad line of input or a failed file operation, 3 for a damaged store, and 4 if a workload or `apply` finds a bug that wasn't planted.
+
+## Your own changes
+
+`apply STORE [FILE]` reads FILE, or else standard input, and creates the store if there's none.
+
+| Line | What it does |
+|-|-|
+| KEY, a tab and VALUE | A put, as `scan` prints it. A line with a tab is never one of the others |
+| `delete KEY` | A delete. KEY is all that follows the one space |
+| `commit` | Makes the waiting puts and deletes, if there are any, as one commit. So does the input's end |
+| `checkpoint` | Commits, and then takes a checkpoint |
+| An empty line | Nothing |
+
+In a key or a value, `\xNN` is that byte. A backslash or a byte below 32 has to be written that way, and the last line needs its newline. If any line is bad, `apply` names the first, changes and creates nothing, and exits with 2.
+
+It prints each commit as soon as that's durable, after its mismatches and the lines that caused them:
+
+    printf 'pear\tgreen\napple\tred\ndelete pear\n' | ./selflog apply mine --fault remove
+
+```text
+line 3: remove mismatched at page 2, generation 3, byte 4066
+committed through line 3
+```
+
+After a crash or a failure, the store has every commit that was printed, and at most one more.
+
+`--fault`, `--all-faults` and `--log-limit` work as for a workload, for this run only. If the last commit leaves the log full, a checkpoint follows. `--report` tries recovery on each log, and ends with a workload's report. That counts this run alone, apart from its last line, which checks the whole store.
+
+All of the input is read before the store is locked, so this finishes however long the scan is. No other command comes between the commits, though one may come between the scan and the first of them.
+
+    ./selflog scan fruit | sed 's/red$/ripe/' | ./selflog apply fruit
+
+Loading 400,000 lines of about 70 bytes as one commit takes 4 to 5 seconds and 330 MB of memory. With lines of 300 bytes, it's 8 seconds and 1.3 GB. A commit's pages and records stay in memory, so `commit` lines help with larger input.
 
 ## Pages that don't belong
 
@@ -111,17 +145,25 @@ Files:
 - Opening a store doesn't save its log afresh until recovery has accepted it. That a refused store is left alone in every other way is only tested.
 - These are proofs about the calls that the program makes. What a crash leaves on the disk is only tested.
 
+`apply`:
+- The line that `scan` makes of any key and value is one line, and is read as a put of exactly those bytes. Gathering lines into commits, and storing them, is only tested.
+- It doesn't create, lock or change the store until the input has been accepted, and takes the lock only once. Which lines are bad is only tested.
+- It prints nothing of a commit until that has succeeded, and begins no commit until each earlier one has succeeded and been followed by a print that did. The words and the line numbers are only tested.
+- A run that succeeds has made as many commits as it read.
+
 ## What's checked at run time
 
 - Log frames and pages have checksums, and each record has one of the page that it should make.
 - The log and the page file have to be from the same store and checkpoint, and each page that's read has to match the log's header.
 - A workload recovers from each log that it writes and compares that log's pages, and at the end compares every key and value with what it put. It's proved to do the first before each checkpoint that it takes and after its last commit. That the store takes no other checkpoint is only tested.
+- `apply --report` recovers from each log in the same way, with the same proof, and then checks the whole tree. It doesn't compare keys and values.
 
 ## What's only tested
 
 - The B+ tree and the layout of its pages, against plain models, with and without the faults.
 - That stores which earlier builds wrote (src/golden/stores) still read the same, and that each operation replays a sample to the same bytes as it did in the first.
-- That a mismatch which wasn't planted gives the warning of `put` and `delete`, and a workload's exit code 4.
+- That a mismatch which wasn't planted gives the warning of `put` and `delete`, and exit code 4 from a workload or `apply`.
+- That `apply` prints every mismatch with its line, and after a crash has the commits that it printed and at most one more.
 - That damaged files, and files from another store or checkpoint, are refused, apart from the cases above and in NOTES.md.
 - That a store keeps its commits and opens, whatever fails while it changes format.
 - That no key or value which looks like an option makes a command succeed without doing its job.

@@ -45,14 +45,13 @@ claim before io.open(_) { io.lock returned _ }
 // committed.
 type Command =
   | put(store: cli.File, key: Key, value: Text)  // set a key, creating the store if need be
-  | get(store: cli.File, key: Text)              // print a key's value
-  | delete(store: cli.File, key: Text)           // remove a key, if it's there
-  | scan(store: cli.File)                        // print every key and value, in order
-  // make the changes in a file, or in standard input
-  | apply(store: cli.File, file: cli.File?, apply.Options)
-  | checkpoint(store: cli.File)      // move the log's changes into the page file
-  | check(store: cli.File)           // recover the store in memory, and verify every page
-  | log(store: cli.File)             // list the records since the last checkpoint
+  | get(store: cli.File, key: Text)  // print a key's value
+  | delete(store: cli.File, key: Text)  // remove a key, if it's there
+  | scan(store: cli.File)  // print every key and value, in order
+  | apply(store: cli.File, file: cli.File?, apply.Options)  // run the changes in a file or in stdin
+  | checkpoint(store: cli.File)  // move the log's changes into the page file
+  | check(store: cli.File)  // recover the store in memory, and verify every page
+  | log(store: cli.File)  // list the records since the last checkpoint
   | workload(store: cli.File, Plan)  // fill a new store, and report mismatches and log sizes
 
 Command is cli.Cli
