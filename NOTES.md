@@ -1,7 +1,7 @@
 # Notes
 
 ## Open questions
-None.
+Is it all right that `scan` now writes a key's leading `#` as `\x23`? The ticket for comments doesn't mention `scan`, but `apply` would skip that key's line, against rule 12. A scan that an earlier build saved still has the bare `#`, and can't be told from a put that was switched off, so `apply` skips those keys without a word. README.md says how to load one.
 
 ## Rules that must always hold
 1. A record is logged only if replaying it reproduces the new page byte for byte.
@@ -16,6 +16,7 @@ None.
 10. After a crash or a failure in `apply`, the store has the input's commits up to some point, each whole: every one that was printed, and at most one more.
 11. Input to `apply` with a bad line anywhere changes and creates nothing.
 12. Applying what `scan` printed to a new store gives exactly the same keys and values, whatever their bytes.
+13. Input to `apply` with comments does and prints exactly what it would with an empty line in place of each. A comment is a line whose first byte is `#`, and it needs its newline like any other.
 
 ## Other rules
 - A page's generation counts every logged change, and goes on counting when the page is freed and reused.
@@ -25,7 +26,7 @@ None.
 - A key or a value that starts with a dash has to follow `--`, unless it looks like a negative number. Without that it's a wrong command line, even if it's `-h` or `--help`: `put`, `get` and `delete` print their help only if it's asked for before STORE, and not after.
 - `put` creates its store if there's none, and so does `apply`, even with empty input. `workload` refuses one that exists. A crash during any of them can leave an empty store.
 - Deleting a key that isn't there succeeds. Freed pages are reused, but the page file never shrinks.
-- `scan` writes a backslash, a control character or a byte that isn't UTF-8 as `\xNN`. `get` prints the value as it is, and a newline.
+- `scan` writes a backslash, a control character or a byte that isn't UTF-8 as `\xNN`, and so too a `#` that's a key's first byte, but no other `#`. `get` prints the value as it is, and a newline.
 - A checkpoint is taken before a commit once the log has reached 8 MiB, or the run's `--log-limit`. The pages' checksums in its header don't count toward that. A report has them under "headers, checksums".
 - `apply` also takes one if its last commit leaves the log full. If it makes no commit, it leaves a full log as it is. A `checkpoint` line takes one even if the log is empty.
 - `apply` tries recovery on its logs, and checks the whole store, only with `--report`. If that check finds damage, the commits stand, there's no report, and the exit code is 3.
