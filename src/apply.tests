@@ -104,6 +104,17 @@ test "a scan applied to a new store gives the same bytes" with scenarios {
   })
 }
 
+test "a key that starts with # survives a scan and an apply, and can be deleted" with scenarios {
+  with_tool(() => {
+    _ = succeed("put old #1 first")
+    entries = succeed("scan old")
+    expect entries == "\\x231\tfirst\n"
+    expect succeed("apply db", entries) == committed_through([1])
+    expect succeed("get db #1") == "first\n"
+    expect succeed("apply db", "delete #1\n") == committed_through([1]) and succeed("scan db") == ""
+  })
+}
+
 test "a checkpoint comes when asked, before a commit to a full log, and after a last that fills it"
     with scenarios {
   (input, log_limit, checkpoints) = each(

@@ -112,7 +112,12 @@ pub fn records(log: LogContents) -> Text {
 
 // One line of a scan. Backslashes, control characters and bytes that aren't UTF-8 are escaped, so
 // that a line is always one entry.
-pub fn entry(key: [u8], value: [u8]) -> Text { "{escaped(key)}\t{escaped(value)}\n" }
+pub fn entry(key: [u8], value: [u8]) -> Text { "{escaped_key(key)}\t{escaped(value)}\n" }
+
+// To `apply`, a line that starts with # is a comment.
+fn escaped_key(key: [u8]) -> Text {
+  if key is ['#', ..] { "\\x23{escaped(key[1..])}" } else { escaped(key) }
+}
 
 fn escaped(bytes: [u8]) -> Text {
   claim script.meaning(result.bytes) == bytes
@@ -145,4 +150,10 @@ fn is_plain(char: Char) -> Bool {
 test "an entry is one line, whatever it holds" {
   expect entry("a\tb\\", "é\n") == "a\\x09b\\x5c\té\\x0a\n"
   expect entry([0xff, 'a'], [0x1b, 0x0d]) == "\\xffa\t\\x1b\\x0d\n"
+}
+
+test "a # is escaped only where it would start the line" {
+  expect entry("#", "#") == "\\x23\t#\n"
+  expect entry("##\n", "") == "\\x23#\\x0a\t\n"
+  expect entry(" #", "a#") == " #\ta#\n"
 }
