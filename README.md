@@ -27,13 +27,16 @@ The exit code is 1 for a key that `get` doesn't find, 2 for a wrong command line
 
 | Line | What it does |
 |-|-|
-| KEY, a tab and VALUE | A put, as `scan` prints it. A line with a tab is never one of the others |
+| `#` as its first byte, and then anything | A comment, even if it has a tab. It does nothing, but counts when lines are numbered |
+| KEY, a tab and VALUE | A put, as `scan` prints it. A line with a tab is never one of those below |
 | `delete KEY` | A delete. KEY is all that follows the one space |
 | `commit` | Makes the waiting puts and deletes, if there are any, as one commit. So does the input's end |
 | `checkpoint` | Commits, and then takes a checkpoint |
 | An empty line | Nothing |
 
-In a key or a value, `\xNN` is that byte. A backslash or a byte below 32 has to be written that way, and the last line needs its newline. If any line is bad, `apply` names the first, changes and creates nothing, and exits with 2.
+In a key or a value, `\xNN` is that byte. A backslash or a byte below 32 has to be written that way, and the last line needs its newline, even if it's a comment. If any line is bad, `apply` names the first, changes and creates nothing, and exits with 2.
+
+A `#` anywhere else in a line is an ordinary byte, so `delete pear # old` deletes the key `pear # old`. To put a key that starts with `#`, write that byte as `\x23`, as `scan` does. Earlier builds didn't, so pass a scan that one of them saved through `sed 's/^#/\\x23/'`, or those keys are skipped as comments.
 
 It prints each commit as soon as that's durable, after its mismatches and the lines that caused them:
 

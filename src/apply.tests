@@ -93,6 +93,48 @@ test "empty input creates a store, and a file that's missing doesn't" with scena
   })
 }
 
+test "comments do nothing, but count as lines" with scenarios {
+  with_tool(() => {
+    write_file(
+      "changes.txt",
+      "# fruit\npear\tgreen\n#\napple\tred # ripe\n#commit\n#delete pear\nno#1\t#\n# the end\n",
+    )
+    expect succeed("apply db changes.txt") == committed_through([7])
+
+    input = "#plum\tC:\\temp\t\r\n#{"k".repeat(1100)}\ndelete pear # old\n #\tspace\n"
+    expect succeed("apply db", input) == committed_through([4])
+
+    for (bad, line) in [
+      ("# one\ndelete apple\ncommit # done\n", 3),
+      ("delete apple\ncommit\n#\n# cut sho", 4),
+    ] {
+      outcome = run_command("apply db", bad)
+      expect outcome.exit_code == 2 and outcome.stdout == ""
+      expect outcome.stderr.starts_with("selflog: line {line}: ")
+    }
+
+    expect succeed("scan db") == " #\tspace\napple\tred # ripe\nno#1\t#\npear\tgreen\n"
+  })
+}
+
+test "mismatches and a report are the same with comments as with empty lines" with scenarios {
+  commented = "# shows the fault in remove\npear\tgreen\napple\tred\n"
+    + "#delete apple\n#checkpoint\ndelete pear\n# that's all\n"
+  blanked = "\npear\tgreen\napple\tred\n\n\ndelete pear\n\n"
+  with_tool(() => {
+    expect succeed("apply db --fault remove", commented)
+      == "line 6: remove mismatched at page 2, generation 3, byte 4066\n" + committed_through([6])
+    expect succeed("apply commented --fault remove --report", commented)
+      == succeed("apply blanked --fault remove --report", blanked)
+  })
+}
+
+test "input that has only comments creates a store" with scenarios {
+  with_tool(() => {
+    expect succeed("apply db", "# nothing yet\n#delete pear\n") == "" and succeed("scan db") == ""
+  })
+}
+
 test "a scan applied to a new store gives the same bytes" with scenarios {
   with_tool(() => {
     // The scan starts with a byte-order mark, which is part of its first key.
@@ -355,7 +397,15 @@ test "no other command comes between its commits" with scenarios {
 }
 
 type SampleKey = red | green | blue
-type SampleLine = put(SampleKey, size: ValueSize) | delete(SampleKey) | commit | checkpoint | empty
+
+type SampleLine =
+  | put(SampleKey, size: ValueSize)
+  | delete(SampleKey)
+  | commit
+  | checkpoint
+  | empty
+  | comment
+
 type ValueSize = Int where 0 <= it <= 5000
 
 test "it agrees with a plain map" (lines: List<SampleLine>, log_limit: u16) with scenarios {
@@ -373,6 +423,7 @@ test "it agrees with a plain map" (lines: List<SampleLine>, log_limit: u16) with
       :commit => input.add("commit\n")
       :checkpoint => input.add("checkpoint\n")
       :empty => input.add("\n")
+      :comment => input.add("#red\tswitched off\n")
     }
 
     if line is :commit | :checkpoint { is_waiting = false }

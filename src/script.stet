@@ -56,6 +56,7 @@ fn add_commit(edit steps: List<Step>, edit waiting: List<Change>) {
 }
 
 fn parse_line(text: [u8]) -> Line fails Problem {
+  if text is ['#', ..] { return :empty }  // A comment may hold a tab, so this comes first.
   if text.cut('\t') is (key, some(value)) { return :request(:put(parse_key(key), unescape(value))) }
   if text.strip_prefix("delete ") is some(key) { return :request(:delete(parse_key(key))) }
   if text == "commit" { return :commit }

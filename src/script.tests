@@ -18,7 +18,7 @@ test "with nothing waiting, there's no commit" {
   expect parse(each("", "\n", "commit\n")).is_empty()
 }
 
-test "a line with a tab is a put, whatever it starts with" {
+test "a line with a tab is a put, whatever word it starts with" {
   key = each("", "commit", "checkpoint", "delete", "delete me", " ")
   expect parse("{key}\t\n") == [:commit([put(1, key, "")])]
 }
@@ -26,6 +26,30 @@ test "a line with a tab is a put, whatever it starts with" {
 test "a delete's key is all that follows its one space" {
   key = each("", " a ", "delete a", "commit")
   expect parse("delete {key}\n") == [:commit([delete(1, key)])]
+}
+
+test "a comment has a line number, and doesn't end a commit" {
+  expect parse("# fruit\na\t1\n#\n#commit\n#checkpoint\n#b\t2\n#delete a\ndelete c\n# the end\n")
+    == [:commit([put(2, "a", "1"), delete(8, "c")])]
+}
+
+test "a comment may hold any byte but a newline" {
+  byte = u8(each(0..256))
+  if byte != '\n' {
+    expect parse(concat(["#", [byte], "\na\t1\n"])) == [:commit([put(2, "a", "1")])]
+  }
+}
+
+test "a # anywhere else is an ordinary byte" {
+  expect parse(" #\t#\nno#1\tred # ripe\n\t#\ndelete pear # old\n\\x23\t\n") == [
+    :commit([
+      put(1, " #", "#"),
+      put(2, "no#1", "red # ripe"),
+      put(3, "", "#"),
+      delete(4, "pear # old"),
+      put(5, "#", ""),
+    ]),
+  ]
 }
 
 test "an escape has digits in either case, and is decoded just once" {
@@ -59,6 +83,8 @@ test problem_with {
   "Commit"      => :unknown
   "commit "     => :unknown
   " checkpoint" => :unknown
+  " # note"     => :unknown
+  "commit # ok" => :unknown
   `\x63ommit`   => :unknown
   "commit\r"    => :control_byte
   "a\t1\r"      => :control_byte
@@ -79,10 +105,8 @@ test "a key may have 1,000 bytes once it's decoded, and no more" {
 }
 
 test "a last line without its newline is bad" {
-  expect parse("a\t1\n{each("b\t2", "delete a", "commit", "checkpoint")}") fails BadLine {
-    line: 2,
-    problem: :no_newline,
-  }
+  last = each("b\t2", "delete a", "commit", "checkpoint", "#", "# cut sho")
+  expect parse("a\t1\n{last}") fails BadLine { line: 2, problem: :no_newline }
 }
 
 // Random bytes alone would seldom make a character of several.
@@ -99,4 +123,36 @@ test "a line of a scan is a put of the same bytes" (key: List<Piece>, value: Lis
   stored_key = joined(key).first_items(1000).list()
   expect parse(report.entry(stored_key, joined(value)))
     == [:commit([put(1, stored_key, joined(value))])]
+}
+
+test "a line of a scan is a put, whichever byte starts its key" {
+  key = [u8(each(0..256)), '#']
+  expect parse(report.entry(key, key)) == [:commit([put(1, key, key)])]
+}
+
+table SampleLine | text: Str {
+  put            | "a\t1"
+  delete         | "delete a"
+  commit         | "commit"
+  checkpoint     | "checkpoint"
+  empty          | ""
+  bad            | "nonsense"
+}
+
+type AnnotatedLine = live(SampleLine) | switched_off(SampleLine) | note(List<u8>)
+type Reading = accepted(List<Step>) | refused(BadLine)
+
+fn reading(input: [u8]) -> Reading {
+  :accepted(parse(input) catch bad { return :refused(bad) })
+}
+
+test "input reads as it would with an empty line for each comment" (lines: List<AnnotatedLine>) {
+  commented = lines.flat_map(line => match line {
+    :live(sample) => concat([sample.text, "\n"])
+    :switched_off(sample) => concat(["#", sample.text, "\n"])
+    :note(bytes) => concat(["#", bytes.filter(byte => byte != '\n'), "\n"])
+  })
+
+  blanked = lines.map(line => if line is :live(sample) { "{sample.text}\n" } else { "\n" })
+  expect reading(commented) == reading(blanked.join(""))
 }

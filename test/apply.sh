@@ -16,6 +16,11 @@ grep -q '^400,000 operations in 1 commit made 400,000 page changes and 1 checkpo
 sed 's/old/new/' entries > expected
 "$PROGRAM" scan db | cmp - expected
 
+# Every line is switched off, and then all of them make one comment of 13 MB.
+{ sed 's/^/#/' entries; printf '#'; tr '\n' '\0' < entries; printf '\na\t1\n'; } > comments
+[ "$("$PROGRAM" apply noted comments)" = "committed through line 400002" ]
+[ "$("$PROGRAM" scan noted)" = "$(printf 'a\t1')" ]
+
 # FILE may be a pipe, and needn't be UTF-8.
 mkfifo pipe
 printf 'caf\351\t\377\177\n' > pipe &
