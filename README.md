@@ -150,6 +150,7 @@ Files:
 
 `apply`:
 - The line that `scan` makes of any key and value is one line, and is read as a put of exactly those bytes. Gathering lines into commits, and storing them, is only tested.
+- A line that starts with `#` is read as an empty one, whatever it holds up to its newline, and no other line with any bytes is. That a whole run then does and prints the same is only tested.
 - It doesn't create, lock or change the store until the input has been accepted, and takes the lock only once. Which lines are bad is only tested.
 - It prints nothing of a commit until that has succeeded, and begins no commit until each earlier one has succeeded and been followed by a print that did. The words and the line numbers are only tested.
 - A run that succeeds has made as many commits as it read.

@@ -56,6 +56,9 @@ fn add_commit(edit steps: List<Step>, edit waiting: List<Change>) {
 }
 
 fn parse_line(text: [u8]) -> Line fails Problem {
+  // A comment is never bad and reads as an empty line does, and no other line is skipped.
+  claim (succeeds and result is :empty) == (text.is_empty() or text[0] == '#')
+
   if text is ['#', ..] { return :empty }  // A comment may hold a tab, so this comes first.
   if text.cut('\t') is (key, some(value)) { return :request(:put(parse_key(key), unescape(value))) }
   if text.strip_prefix("delete ") is some(key) { return :request(:delete(parse_key(key))) }
