@@ -125,6 +125,11 @@ Add a case and a new code in src/operations.stet, and the compiler lists the mat
 
 ## What's proved
 
+Three gaps apply throughout:
+- The proofs are about pages and their records. That a key reads back with the value that was put is only tested.
+- They cover the calls that the program makes. What a crash leaves on the disk is only tested.
+- They don't show that those calls all reach the same store. If a store's folder is replaced during a command, or a link to it is switched, the command can overwrite the other store or lose its own commit (REVIEWS.md).
+
 Logging:
 - Every record that the logger makes replays to the new page byte for byte. For an image, that's proved for every page. The other three descriptions are checked on every change, and dropped if they don't match.
 - A page's first record after a checkpoint is an image. Each later one is the smallest of the four descriptions that match.
@@ -133,27 +138,27 @@ Logging:
 - Replay ends and doesn't panic, however wrong the record is.
 
 Recovery (src/history.stet states the rule):
-- If recovery succeeds, it has applied every record of the log, once and in order. Each page's first was an image, and each later one was for exactly the generation that the one before it made. The pages in memory are those that this replay makes.
+- If recovery succeeds, it has applied every record of the log, apart from a dropped end, once and in order. Each page's first was an image, and each later one was for exactly the generation that the one before it made. The pages in memory are those that this replay makes.
 - A page that's new since the checkpoint started at generation 0. Every other page with records was read from the disk, and was either unreadable or at a generation that its records cover. That the read looks in the right place is only tested.
-- A logger's own records always keep the rule for replay, and recovery never refuses such records for their order or their result. That a sound store passes its other checks is only tested.
+- Recovery never refuses the records that the logger made as being out of order or replaying wrongly. That a sound store passes its other checks, and so opens, is only tested.
 
 Files:
-- A commit's records, a log's header, a frame and a page's block each read back as they were written. A log that's accepted gives the commits of its frames in order, up to the first that isn't whole. Telling a torn end from damage is only tested.
+- The bytes that are made of a commit, a log's header or a page read back as the same thing. A log that's accepted gives its commits in order, up to the first that isn't whole. Telling a torn end from damage is only tested.
 - If the log's header lists checksums, an intact page from the disk is accepted exactly when its checksum is the listed one. That different pages get different checksums is only tested, and about one wrong page in four billion would pass.
 - A checkpoint saves a header that lists every page: a changed one as it was written, and any other as the last header had it. What it lists for the unchanged pages of an earlier build's store is only tested.
-- When recovery accepts a log, it writes to standard error once if it drops the end, and otherwise not at all. A log isn't saved without that end until the write has succeeded, and a reader never cuts it off. The warning's words are only tested.
-- A commit that succeeds has added all of its records to the log as one frame, and then synced it.
+- When recovery accepts a log, it tries to print one warning if it drops the end, and otherwise none. A log isn't saved without that end until the warning has been printed, and a reader never cuts it off. The warning's words are only tested.
+- A commit that succeeds has added all of its records to the log in one piece, and then synced it.
 - Before a checkpoint replaces the log, it has written every changed page to the page file, and synced that file after the last write.
 - A command takes a lock before it reads either file. That it's the right lock, and is held to the end, is only tested.
-- Opening a store doesn't save its log afresh until recovery has accepted it. That a refused store is left alone in every other way is only tested.
-- These are proofs about the calls that the program makes. What a crash leaves on the disk is only tested.
+- Opening a store doesn't rewrite its log until recovery has accepted it. That a refused store is left alone in every other way is only tested.
 
 `apply`:
-- The line that `scan` makes of any key and value is one line, and is read as a put of exactly those bytes. Gathering lines into commits, and storing them, is only tested.
-- A line that starts with `#` is read as an empty one, whatever it holds up to its newline, and no other line with any bytes is. That a whole run then does and prints the same is only tested.
+- The line that `scan` makes of any key and value is one line, and is read as a put of exactly those bytes.
+- Empty lines and lines that start with `#` are skipped, and no others are. That a whole run does and prints the same with comments as with empty lines is only tested.
 - It doesn't create, lock or change the store until the input has been accepted, and takes the lock only once. Which lines are bad is only tested.
-- It prints nothing of a commit until that has succeeded, and begins no commit until each earlier one has succeeded and been followed by a print that did. The words and the line numbers are only tested.
+- It prints nothing of a commit until that has succeeded, and begins no commit until each earlier one has succeeded and been printed. The words and the line numbers are only tested.
 - A run that succeeds has made as many commits as it read.
+- Splitting the input into lines, and getting each line's change into the right commit, is only tested.
 
 ## What's checked at run time
 
