@@ -63,3 +63,56 @@ README.md or NOTES.md names each of these, and each did as they say.
 - 150 kills during `apply`, and 1,000 flipped bits and cut files, of which none changed a scan without a warning or exit code 3.
 - Six writers at once, and six readers at once after an unfinished commit.
 - 400,000 puts or deletes in one commit (2 to 6 s), a value of 1.2 GB (12 s and 6 GB), a workload's extreme options, and README.md's sample report.
+
+## 2027-01-08, second review, of commit acbf56b
+
+Two more bugs, both seen in the built program. The code hasn't changed, so the two above stand.
+
+### Bug 3: a log that loses or gains bytes in the middle can drop all later commits, and isn't refused
+
+**Input.** A log of 1,000 commits is copied without one sector, as when a rescue tool skips what it can't read:
+
+    seq 1000 | sed 's/.*/k&\tv\ncommit/' | selflog apply s > /dev/null
+    cp s/log good; { head -c 512 good; tail -c +1025 good; } > s/log
+    selflog check s
+
+**Right answer.** Exit code 3, with the log left alone. NOTES.md says that damage to an earlier commit is refused unless it wipes out that commit's head "and every later one, or the log was cut short". Here the log has its end, and 980 later commits are whole, heads and all.
+
+**What it did.** It warned that "a commit may be lost", said `sound: 9 keys` and exited with 0. Of 123 sectors left out in turn, 27 gave exit code 0. Zeroing each of them instead was always refused.
+
+With one byte added after the header (`{ head -c 32 good; printf x; tail -c +33 good; } > s/log`), it warned and said `sound: 0 keys`. The next `put` succeeded and **erased all 1,000 commits**, every byte of which had still been there.
+
+### Bug 4: long keys in falling order can take 12 pages each
+
+**Input.** Rising keys of 900 bytes, and then falling keys of 1,000 that extend one of them, 108 MB in all:
+
+    { seq -f %0900g 0 8999; seq -f "$(printf %0900d 4096)%0100g" 100000 -1 1; } | sed 's/$/\tv/' > f
+    selflog apply s f; selflog check s
+
+**Right answer.** About a page a key at worst, as for the same lines in another order. The keys are within the limit, which is there "so that a node always holds four" (NOTES.md).
+
+**What it did.** The keys read back correctly, but the page file, which never shrinks, was 49 times the size of the input. A commit every 1,000 lines gave the same size and about the same time.
+
+| Order | Levels | Pages | Page file | Memory | Time |
+|-|-|-|-|-|-|
+| Shuffled | 10 | 56,065 | 0.23 GB | 0.7 GB | 3 s |
+| Sorted | 15 | 108,954 | 0.45 GB | 1.3 GB | 6 s |
+| As above | 27 | 1,308,683 | **5.4 GB** | **10 GB** | 46 s |
+
+That input was chosen to be bad. A plainer one is milder: 100,000 falling keys with random lengths of 800 to 1,000 took 0.93 GB, against 0.27 GB when rising.
+
+### For the owner to decide
+
+- **A private store's data becomes readable by everyone at its first checkpoint.** With umask 022, `selflog put p password hunter2; chmod 600 p/*; selflog checkpoint p` leaves `log` at 600, but makes `pages` at 644, with the password in it. An automatic checkpoint gives the same modes. Should `pages` take the log's?
+- **One old copy of a page can shut the whole store, though the log has that page's image.** `get` of another page's key, `put`, `scan` and `checkpoint` all exited with 3: `page 3 is at a generation that the log doesn't fit`. Zeroing that block made the store sound again, with the latest value. README.md and a test want the refusal, but NOTES.md's last rule says that other commands go on, and that such a page is taken from its records. Which is meant?
+- **`scan | apply` commits part of a scan that fails.** With one corrupt page, the copy was "sound" with 11,713 of 20,000 keys. `scan` does complain, but the pipeline's exit code is 0 without `pipefail`. No command lists the keys past that page.
+- **A backup made with hard links (`cp -al`) works until either copy checkpoints a change.** The other is then refused as damaged, even if it's the original.
+- **A byte order mark becomes part of a file's first key,** and `scan` doesn't escape it, so it can't be seen. `get` then misses that key, and a put on line 1 that was switched off by `#` is still made.
+
+### What else was tried, and was right
+
+- 7,376 runs of `put`, `apply`, `checkpoint` and `scan` with an error or a kill injected at one system call (by `strace`), on new, sound, torn and old-format stores. None lost a finished commit, left part of one, or left a store that wouldn't take writes.
+- Every log with every page file from eight forking histories, with and without the page file's label, before and after a checkpoint. Each of 12,800 scans gave that log's data or exited with 3.
+- 120 workloads' reports against `log` and the log's size, with each page's first image and its run of generations.
+- Ten shapes of input at two sizes with all faults on, such as zeros, repeating values, a queue and one key rewritten. Time grew in step with size.
+- Odd store names and paths, a folder with someone else's `log`, signals while `apply` reads, pipes that don't block, a limit on file size, and 300 puts at once to a new store.
