@@ -384,3 +384,17 @@ test "a writer keeps everyone out until it's done, and a reader keeps writers ou
   _ = take found
   expect is_free() == (true, true)
 }
+
+test "a writer finishes on its own store when a backup is moved into that one's place" {
+  var store = two_pages()
+  set_links(edit store, 1)
+  _ = create("backup")
+  backup = io.read("backup/log")
+  io.rename("db", "old")
+  io.rename("backup", "db")
+
+  store.checkpoint()
+  _ = take store
+  expect io.list_names("db") == ["log"] and io.read("db/log") == backup
+  expect node.header(snapshot("old").pager.read(1)).link == 1
+}
