@@ -1,8 +1,10 @@
 // These tests run the real main on a simulated machine.
+import file_details
 import server/scenarios {
-  CommandResult, check_all_or_nothing, check_concurrent, power_loss, read_file, read_file_bytes,
-  run_command, write_file,
+  CommandResult, check_all_or_nothing, check_concurrent, main_host, power_loss, read_file,
+  read_file_bytes, run_command, write_file,
 }
+import sim
 import ./log_format { LogContents, LogHeader }
 import ./logger { Logger, Version }
 import ./page { blank_page, page_size }
@@ -506,6 +508,61 @@ test "a reader that saves the log afresh loses nothing of a command beside it" w
 test "two commands that each create the store act as if one ran after the other" with scenarios {
   second = each("put db b 2", "workload db --operations 5")
   with_tool(() => check_concurrent("put db a 1", second, reads: ["scan db"]))
+}
+
+// Does what someone might do by hand, on the machine that the commands run on.
+fn by_hand<T: Owned>(work: fn() -> T fails io.Error) -> T {
+  main_host().run_function(() => work() catch e { panic("the disk failed: {e}") })
+}
+
+fn files_in(folder: Str) -> List<(Text, List<u8>)> {
+  names = by_hand(() => io.list_names("./{folder}"))
+  names.map(name => (name, file_bytes("{folder}/{name}")))
+}
+
+test "whenever another store takes its place, a command acts on just one of them" with scenarios {
+  command = each("put db a 3", "checkpoint db", "scan db")
+  (is_link, has_pages, operation) = (each(false, true), each(false, true), each(1..=90))
+  with_tool(() => {
+    for folder in ["first", "second"] {
+      _ = succeed("put {folder} {folder} 1")
+      if has_pages { _ = succeed("checkpoint {folder}") }
+      write_file("{folder}/log.unsynced", "")
+    }
+
+    (first, second) = (files_in("first"), files_in("second"))
+    by_hand(() => if is_link {
+      file_details.make_symlink("first", "db")
+    } else {
+      io.rename("first", "db")
+    })
+
+    (outcome, swap) = sim.pause_at_file_operation(
+      operation,
+      1m,
+      () => run_command(command),
+      _ => by_hand(() => if is_link {
+        io.remove("db")
+        file_details.make_symlink("second", "db")
+      } else {
+        io.rename("db", "first")
+        io.rename("second", "db")
+      }),
+    )
+
+    // The choices reach past the command's last operation.
+    if swap is none { return }
+    expect operation < 90
+
+    if not is_link { by_hand(() => io.rename("db", "second")) }
+    used = if files_in("second") == second { "first" } else { "second" }
+    expect used == "first" or files_in("first") == first
+
+    entries = "{if command == "put db a 3" { "a\t3\n" } else { "" }}{used}\t1\n"
+    expect outcome == CommandResult { stdout: if command == "scan db" { entries } else { "" } }
+    expect succeed("scan {used}") == entries
+    expect succeed("log {used}").lines().size == 1 or command != "checkpoint db"
+  })
 }
 
 test "whatever fails, a command happens wholly or not at all" with scenarios {
