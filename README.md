@@ -125,10 +125,9 @@ Add a case and a new code in src/operations.stet, and the compiler lists the mat
 
 ## What's proved
 
-Three gaps apply throughout:
+Two gaps apply throughout:
 - The proofs are about pages and their records. That a key reads back with the value that was put is only tested.
 - They cover the calls that the program makes. What a crash leaves on the disk is only tested.
-- They don't show that those calls all reach the same store. If a store's folder is replaced during a command, or a link to it is switched, the command can overwrite the other store or lose its own commit (REVIEWS.md).
 
 Logging:
 - Every record that the logger makes replays to the new page byte for byte. For an image, that's proved for every page. The other three descriptions are checked on every change, and dropped if they don't match.
@@ -150,6 +149,7 @@ Files:
 - A commit that succeeds has added all of its records to the log in one piece, and then synced it.
 - Before a checkpoint replaces the log, it has written every changed page to the page file, and synced that file after the last write.
 - A command takes a lock before it reads either file. That it's the right lock, and is held to the end, is only tested.
+- A command opens its store's folder once, and reads and changes the store's files only through that handle, never by a path. That it then finishes on that store when another takes its place is only tested.
 - Opening a store doesn't rewrite its log until recovery has accepted it. That a refused store is left alone in every other way is only tested.
 
 `apply`:

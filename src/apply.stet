@@ -31,7 +31,7 @@ pub fn run(folder: Path, file: Path?, options: Options) {
   // from a scan of the same store, which a lock would hold up.
   claim before store.open_or_create(_, _) { script.read returned _ and script.parse returned _ }
   claim never uses files except [files.read, store.open_or_create, Store.commit, Store.checkpoint]
-  claim io.lock.calls.size <= 1
+  claim io.Folder.lock.calls.size <= 1
 
   // A commit doesn't begin until every earlier one has succeeded and been printed.
   claim before Store.commit(_, _) {

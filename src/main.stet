@@ -5,6 +5,7 @@ import io
 import system { raw_name_bytes }
 import ./apply
 import ./audit
+import ./locked_folder
 import ./log_format
 import ./page { Damaged, Malformed }
 import ./page_file { PageFile }
@@ -25,10 +26,10 @@ claim never uses Pager.write_checkpoint except [Store.checkpoint]
 claim never uses PageFile.read except [Pager.version, Pager.recover, Pager.checksum_to_list]
 
 // A log is only ever replaced durably.
-claim before io.save(_, _, durable) { durable }
+claim before io.Folder.save(durable: durable) { durable }
 
 // An end that was left out in reading a log stays in the file until a warning has been printed.
-claim before io.save(_, kept, _) {
+claim before io.Folder.save(data: kept) {
   after log_format.parse(saved) returned log {
     log.end == saved.size or kept == saved or Stderr.write returned :done
   }
@@ -38,8 +39,33 @@ claim before io.save(_, kept, _) {
 claim never uses log_format.parse except [store.recover]
 
 // A log that was read before the lock could lack a commit, and saving it afresh would lose that.
-claim before io.read(_, _) { io.lock returned _ }
-claim before io.open(_) { io.lock returned _ }
+claim before io.Folder.read { io.Folder.lock returned _ }
+claim before io.Folder.open { io.Folder.lock returned _ }
+
+// A path may lead to another store from one moment to the next. So a command opens one folder, and
+// from then on reaches files only through handles. Its own input is the exception.
+claim before io.Folder.open_to_edit { not io.Folder.open_to_edit called }
+
+claim never uses files except [
+  script.read,
+  io.make_folders,
+  locked_folder.lock,
+  io.Folder.exists,
+  io.Folder.read,
+  io.Folder.save,
+  io.Folder.sync,
+  io.Folder.remove,
+  io.Folder.open,
+  io.Folder.open_to_write,
+  io.Folder.open_appender,
+  io.Appender.add,
+  io.Appender.sync,
+  io.File.size,
+  io.File.read_at,
+  io.File.write_at,
+  io.File.resize,
+  io.File.sync,
+]
 
 // A key-value store whose log records are replayed, and compared with the page, before they're
 // committed.

@@ -565,6 +565,24 @@ test "whenever another store takes its place, a command acts on just one of them
   })
 }
 
+test "a store's files may be links to other places in its folder" with scenarios {
+  (start, has_pages) = (each("", "./", "/here/db/"), each(false, true))
+  with_tool(() => {
+    _ = succeed("put db a 1")
+    if has_pages { _ = succeed("checkpoint db") }
+    by_hand(() => {
+      io.make_folders("db/inner")
+      for name in ["log", "pages"] {
+        if io.exists("db/{name}") { io.rename("db/{name}", "db/inner/{name}") }
+        file_details.make_symlink(system.any_path("{start}inner/{name}"), "db/{name}")
+      }
+    })
+
+    for command in ["put db b 2", "checkpoint db", "put db c 3"] { _ = succeed(command) }
+    expect succeed(each("scan db", "scan db/inner")) == "a\t1\nb\t2\nc\t3\n"
+  })
+}
+
 test "whatever fails, a command happens wholly or not at all" with scenarios {
   command = each(StoreCommand.put, :put_long, :delete, :checkpoint)
   with_store(() => check_all_or_nothing(command.arguments, reads: ["scan db"]))

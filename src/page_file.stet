@@ -7,6 +7,7 @@
 
 import crc
 import io
+import ./locked_folder { LockedFolder }
 import ./log_format { LogHeader }
 import ./logger { Generation, Version }
 import ./page { Damaged, PageNumber, blank_page, page_size }
@@ -20,14 +21,14 @@ type Block = [u8; block_size]
 data Label { store_id: u64, log_number: u64, log_end: u64 }
 
 // A store has no such file until its first checkpoint.
-pub type PageFile { path: Path, file: io.File? }
+pub type PageFile { file: io.File? }
 
-pub fn PageFile.open(path: Path) -> PageFile {
-  file = io.open(path) catch io.Error { reason: :missing, .. } {
-    return PageFile { path, file: none }
+pub fn PageFile.open(folder: LockedFolder) -> PageFile {
+  file = folder.opened.open(folder.pages) catch io.Error { reason: :missing, .. } {
+    return PageFile { file: none }
   }
 
-  PageFile { path, file }
+  PageFile { file }
 }
 
 // Returns none if the block is missing, torn or corrupt. One that's intact may still be out of date
@@ -66,6 +67,7 @@ pub fn PageFile.check_belongs_with(self, log: LogHeader, log_end: Size) {
 // its images can mend the pages that a crash tears here.
 pub fn PageFile.write_checkpoint(
   edit self,
+  folder: LockedFolder,
   log: LogHeader,
   log_end: Size,
   changed: Map<PageNumber, Version>,
@@ -75,15 +77,15 @@ pub fn PageFile.write_checkpoint(
     every number, version in changed { is_written(number, version) }
   }
 
-  claim before io.File.write_at(file, _, _) { file.name == (old @path).display() }
+  claim before io.File.write_at(file, _, _) { is_page_file(folder, file) }
   claim before io.File.resize(_, _) { not io.File.write_at called }
 
   // The file's name is on the disk, and so is all that was written.
-  claim before io.open_to_write(_, _, durable) { durable }
+  claim before io.Folder.open_to_write(durable: durable) { durable }
   claim if succeeds { is_synced() }
-  claim before io.File.sync(file) { file.name == (old @path).display() }
+  claim before io.File.sync(file) { is_page_file(folder, file) }
 
-  file = io.open_to_write(@path)
+  file = folder.opened.open_to_write(folder.pages)
 
   // If an earlier try added blocks and its sync failed, writing them again may not save them.
   file.resize(checkpointed_size(log))
@@ -100,6 +102,12 @@ pub fn PageFile.write_checkpoint(
 
   file.sync()
   @file = file
+}
+
+spec fn is_page_file(folder: LockedFolder, file: io.File) -> Bool {
+  any io.Folder.open_to_write(_, name) returned opened {
+    name == folder.pages and opened.name == file.name
+  }
 }
 
 pub spec fn is_written(number: PageNumber, version: Version) -> Bool {

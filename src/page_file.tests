@@ -9,13 +9,17 @@ fn version(generation: Generation) -> Version { Version { generation, page: samp
 
 // A file of two pages, from a checkpoint of the first 500 bytes of the third log.
 fn sample_file() -> PageFile {
-  var file = PageFile.open("pages")
-  file.write_checkpoint(third_log, 500, Map.of_pairs([(u32(2), version(8)), (u32(1), version(5))]))
-  PageFile.open("pages")
+  folder = locked_folder.lock(".", shared: false)
+  var file = PageFile.open(folder)
+  file.write_checkpoint(folder, third_log, 500, Map.of_pairs([
+    (u32(2), version(8)),
+    (u32(1), version(5)),
+  ]))
+  PageFile.open(folder)
 }
 
 test "pages read back with their generations" {
-  expect PageFile.open("pages").read(1) is none
+  expect PageFile.open(locked_folder.lock(".", shared: true)).read(1) is none
   file = sample_file()
   expect file.read(1) == version(5) and file.read(2) == version(8) and file.read(3) is none
 }

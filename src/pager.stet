@@ -2,6 +2,7 @@
 // in memory until a checkpoint.
 
 import ./history
+import ./locked_folder { LockedFolder }
 import ./log_format { LogContents, LogHeader, corrupt_page, page_checksum }
 import ./logger { Commit, Generation, Logger, Record, Version }
 import ./operations { Operation, OperationKind }
@@ -241,7 +242,7 @@ pub fn Pager.take_commit(edit self) -> Commit {
 }
 
 // Writes the changed pages to their file. The caller then has to start a log with the new header.
-pub fn Pager.write_checkpoint(edit self, log_end: Size) {
+pub fn Pager.write_checkpoint(edit self, folder: LockedFolder, log_end: Size) {
   require @logger.pending.is_empty()
 
   // The new header lists every page.
@@ -258,7 +259,7 @@ pub fn Pager.write_checkpoint(edit self, log_end: Size) {
     listed.push(@checksum_to_list(done + 1))
   }
 
-  @file.write_checkpoint(@header, log_end, @logger.changed)
+  @file.write_checkpoint(folder, @header, log_end, @logger.changed)
   @header = LogHeader {
     ..@header,
     number: @header.number + 1,

@@ -1,7 +1,8 @@
-// A store's folder, which holds the files `log` and `pages`. This module takes the lock, and puts
-// writes and syncs in the order that survives a crash.
+// A store's folder, which holds the files `log` and `pages`. This module puts writes and syncs in
+// the order that survives a crash.
 
 import io
+import ./locked_folder { LockedFolder }
 import ./log_format { LogContents, LogHeader }
 import ./operations { OperationKind }
 import ./page { Damaged }
@@ -15,12 +16,11 @@ pub data NoStore {}
 pub data StoreExists {}
 
 // A store that's open for reading. Writers wait until it's dropped.
-pub type Snapshot { lock: io.Lock, pub readonly log: LogContents, pub readonly pager: Pager }
+pub type Snapshot { folder: LockedFolder, pub readonly log: LogContents, pub readonly pager: Pager }
 
 // A store that's open for writing. Everyone else waits until it's dropped.
 pub type Store {
-  lock: io.Lock,
-  folder: Path,
+  folder: LockedFolder,
   log: io.Appender,
   log_limit: Size,
   pub readonly pager: Pager,
@@ -30,39 +30,39 @@ pub type Store {
   has_failed: Bool = false,
 }
 
-pub fn snapshot(folder: Path) -> Snapshot {
+pub fn snapshot(path: Path) -> Snapshot {
   // A log that recovery refuses is left as it was, since someone may yet rescue what's in it.
-  claim before io.save(_, _, _) { Pager.recover returned _ }
+  claim before io.Folder.save { Pager.recover returned _ }
 
   // A reader never cuts off the log's end.
-  claim before io.save(_, kept, _) {
+  claim before io.Folder.save(data: kept) {
     every log_format.parse(found) returned _ { kept == found }
   }
 
-  lock = lock_folder(folder, shared: true)
+  folder = lock_folder(path, shared: true)
   saved = read_log(folder) else fail NoStore {}
   (log, pager) = recover(folder, saved, is_writer: false)
   make_log_durable(folder, saved)
 
   // The writer that created an empty store may have stopped before it had synced the log's name.
-  if pager.page_count == 0 { sync_if_writable(folder) }
-  Snapshot { lock, log, pager }
+  if pager.page_count == 0 { sync_if_writable(folder, "") }
+  Snapshot { folder, log, pager }
 }
 
 // The warning is printed here, and not when the command is done, since a writer may fail or be
 // killed once it has cut the log's end off.
-fn recover(folder: Path, saved: [u8], is_writer: Bool) -> (LogContents, Pager) {
+fn recover(folder: LockedFolder, saved: [u8], is_writer: Bool) -> (LogContents, Pager) {
   claim if succeeds { Stderr.write.calls.size == Int(result.0.end != saved.size) }
 
   log = log_format.parse(saved)
-  pager = Pager.recover(PageFile.open("{folder}/pages"), log)
+  pager = Pager.recover(PageFile.open(folder), log)
   if log.end < saved.size {
     printed = Stderr.write(
       "selflog: warning: dropped the log's end from byte {log.end}, so a commit may be lost\n"
     )
 
     // A reader leaves the end where it is, so the next command will warn.
-    if is_writer and printed is :failed(reason) { fail io.error("{folder}/log", reason) }
+    if is_writer and printed is :failed(reason) { fail folder.opened.error(folder.log, reason) }
   }
 
   (log, pager)
@@ -70,58 +70,59 @@ fn recover(folder: Path, saved: [u8], is_writer: Bool) -> (LogContents, Pager) {
 
 // A writer may have stopped before its sync had succeeded, and a power cut mustn't take back what a
 // reader has seen. Readers that do this at the same time all save the same bytes.
-fn make_log_durable(folder: Path, saved: [u8]) {
+fn make_log_durable(folder: LockedFolder, saved: [u8]) {
   // No sync saves what an earlier one has lost, but a new copy does. Reading has to go on even
   // where none can be made.
-  if io.exists(unsynced_mark(folder)) {
+  if folder.opened.exists(unsynced_mark) {
     {
-      io.save("{folder}/log", saved)
+      folder.opened.save(folder.log, saved)
       return remove_unsynced_mark(folder)
     } catch io.Error { reason: :read_only | :denied | :full, .. } {}
   }
 
   // Earlier builds left no mark.
-  sync_if_writable("{folder}/log")
+  sync_if_writable(folder, folder.log)
 }
 
 // A disk that can't be written has nothing to sync.
-fn sync_if_writable(path: Path) {
-  io.sync(path) catch io.Error { reason: :read_only | :unsupported, .. } {}
+fn sync_if_writable(folder: LockedFolder, name: Str) {
+  folder.opened.sync(name) catch io.Error { reason: :read_only | :unsupported, .. } {}
 }
 
 // This empty file is there from before a commit is written until its sync has succeeded. It needn't
 // outlast a power cut, since all that can be read after one is on the disk.
-fn unsynced_mark(folder: Path) -> Path { "{folder}/log.unsynced" }
+const unsynced_mark = "log.unsynced"
 
 // A mark that's left behind only costs a reader a needless copy of the log.
-fn remove_unsynced_mark(folder: Path) {
-  io.remove(unsynced_mark(folder), durable: false) catch io.Error(_) {}
+fn remove_unsynced_mark(folder: LockedFolder) {
+  folder.opened.remove(unsynced_mark, durable: false) catch io.Error(_) {}
 }
 
 // The store takes a checkpoint whenever its log reaches `log_limit`.
-pub fn open(folder: Path, log_limit: Size = default_log_limit) -> Store {
-  lock = lock_folder(folder, shared: false)
-  resume(lock, folder, read_log(folder) else fail NoStore {}, log_limit, is_new: false)
+pub fn open(path: Path, log_limit: Size = default_log_limit) -> Store {
+  folder = lock_folder(path, shared: false)
+  saved = read_log(folder) else fail NoStore {}
+  resume(folder, saved, log_limit, is_new: false)
 }
 
-pub fn create(folder: Path, log_limit: Size = default_log_limit) -> Store {
-  io.make_folders(folder)
-  lock = lock_folder(folder, shared: false)
+pub fn create(path: Path, log_limit: Size = default_log_limit) -> Store {
+  io.make_folders(path)
+  folder = lock_folder(path, shared: false)
   if read_log(folder) is not none { fail StoreExists {} }
-  resume(lock, folder, first_header().encode(), log_limit, is_new: true)
+  resume(folder, first_header().encode(), log_limit, is_new: true)
 }
 
-pub fn open_or_create(folder: Path, log_limit: Size = default_log_limit) -> Store {
-  io.make_folders(folder)
-  lock = lock_folder(folder, shared: false)
+pub fn open_or_create(path: Path, log_limit: Size = default_log_limit) -> Store {
+  io.make_folders(path)
+  folder = lock_folder(path, shared: false)
   saved = read_log(folder)
   is_new = saved is none
-  resume(lock, folder, saved else first_header().encode(), log_limit, is_new)
+  resume(folder, saved else first_header().encode(), log_limit, is_new)
 }
 
-fn resume(take lock: io.Lock, folder: Path, saved: [u8], log_limit: Size, is_new: Bool) -> Store {
-  claim before io.save(_, _, _) { Pager.recover returned _ }
-  claim before io.save(_, _, _) {
+fn resume(take folder: LockedFolder, saved: [u8], log_limit: Size, is_new: Bool) -> Store {
+  claim before io.Folder.save { Pager.recover returned _ }
+  claim before io.Folder.save {
     after log_format.parse(found) returned log {
       log.end == found.size or Stderr.write returned :done
     }
@@ -135,7 +136,7 @@ fn resume(take lock: io.Lock, folder: Path, saved: [u8], log_limit: Size, is_new
 
   // An earlier writer's mark has now done its job, and may be a file that this user can't open.
   remove_unsynced_mark(folder)
-  Store { lock, folder, log, log_limit, pager, is_new }
+  Store { folder, log, log_limit, pager, is_new }
 }
 
 pub fn Store.plant_faults(edit self, kinds: [OperationKind]) { @pager.faulty = copy kinds }
@@ -149,7 +150,7 @@ pub fn Store.is_log_full(self) -> Bool {
 
 // Returns the pages that recovery would find in the files now.
 pub fn Store.recover_again(self) -> Pager {
-  (_, pager) = recover(@folder, io.read("{@folder}/log"), is_writer: true)
+  (_, pager) = recover(@folder, @folder.opened.read(@folder.log), is_writer: true)
   pager
 }
 
@@ -183,7 +184,7 @@ pub fn Store.commit<E>(edit self, work: fn(edit Pager) fails E) {
   work(edit @pager)
   commit = @pager.take_commit()
   if not commit.records.is_empty() {
-    _ = io.open_to_write(unsynced_mark(@folder), durable: false)
+    _ = @folder.opened.open_to_write(unsynced_mark, durable: false)
     @log.add(log_format.frame(@pager.header, @log.size, commit))
     @log.sync()
     remove_unsynced_mark(@folder)
@@ -197,36 +198,36 @@ pub fn Store.checkpoint(edit self) {
   require not @has_failed
 
   // The old log isn't replaced until the pages that stand in for it are on the disk.
-  claim before io.save(_, _, _) {
+  claim before io.Folder.save {
     page_file.is_synced() and every number, version in (old self).pager.logger.changed {
       page_file.is_written(number, version)
     }
   }
 
-  claim before io.save(_, _, durable) { durable }
+  claim before io.Folder.save(durable: durable) { durable }
   claim never uses files except [
     PageFile.read,
     PageFile.write_checkpoint,
-    io.save,
-    io.open_appender,
+    io.Folder.save,
+    io.Folder.open_appender,
   ]
 
   // The new log has the header that reads now go by.
   claim if succeeds {
-    any io.save(_, saved, _) returned _ { saved == @pager.header.encode() }
+    any io.Folder.save(data: saved) returned _ { saved == @pager.header.encode() }
   }
 
   // The next change to any page is its first, and so carries an image.
   claim if succeeds { @pager.logger.changed.is_empty() }
 
   @has_failed = true
-  @pager.write_checkpoint(@log.size)
+  @pager.write_checkpoint(@folder, @log.size)
   @log = start_log(@folder, @pager.header.encode())
   @has_failed = false
 }
 
-fn lock_folder(folder: Path, shared: Bool) -> io.Lock {
-  io.lock("{folder}/", shared: shared) catch io.Error { reason: :missing, .. } { fail NoStore {} }
+fn lock_folder(path: Path, shared: Bool) -> LockedFolder {
+  locked_folder.lock(path, shared) catch io.Error { reason: :missing, .. } { fail NoStore {} }
 }
 
 fn first_header() -> LogHeader {
@@ -240,14 +241,14 @@ fn first_header() -> LogHeader {
 
 // Returns none if the folder holds no store. The log is a store's first file, so pages can't be
 // there without it.
-fn read_log(folder: Path) -> List<u8>? {
-  io.read("{folder}/log") catch io.Error { reason: :missing, .. } {
-    if io.exists("{folder}/pages") { fail Damaged { reason: "the log is missing" } }
+fn read_log(folder: LockedFolder) -> List<u8>? {
+  folder.opened.read(folder.log) catch io.Error { reason: :missing, .. } {
+    if folder.opened.exists("pages") { fail Damaged { reason: "the log is missing" } }
     none
   }
 }
 
-fn start_log(folder: Path, contents: [u8]) -> io.Appender {
-  io.save("{folder}/log", contents)
-  io.open_appender("{folder}/log")
+fn start_log(folder: LockedFolder, contents: [u8]) -> io.Appender {
+  folder.opened.save(folder.log, contents)
+  folder.opened.open_appender(folder.log)
 }

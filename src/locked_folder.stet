@@ -1,0 +1,43 @@
+// A store's folder, opened once and locked. Its files are reached through that handle and never by
+// a path, since a move or a link could make the path lead to another store at any moment.
+
+import file_details
+import io
+import system
+import unix { FileInfo }
+
+// `log` and `pages` are the names that those two files have below `opened`.
+pub type LockedFolder {
+  lock: io.Lock,
+  pub readonly opened: io.Folder,
+  pub readonly log: Text,
+  pub readonly pages: Text,
+}
+
+// Readers share the lock.
+pub fn lock(path: Path, shared: Bool) -> LockedFolder {
+  opened = io.Folder.open_to_edit(path)
+  held = opened.lock(shared: shared)
+  (log, pages) = (follow_link(opened, path, "log"), follow_link(opened, path, "pages"))
+  LockedFolder { lock: held, opened, log, pages }
+}
+
+// An open folder follows no link, but a store's file may be a link to another place in its folder.
+// If `path` has come to lead elsewhere, that place is outside `folder`, and so is refused.
+fn follow_link(folder: io.Folder, path: Path, name: Str) -> Text {
+  if folder.stat(name)?.kind != :link { return name }
+
+  target = io.real_path("{path}/{name}") catch io.Error { reason: :missing, .. } {
+    // The file is yet to be made.
+    stored = system.decode_file_name(file_details.link_target_in(folder, name))
+    if not stored.starts_with("/") { return stored.trim_prefix("./") }
+    stored
+  }
+
+  top = match FileInfo.real_path_of(folder.handle) {
+    :ok(found) => found
+    :failed(reason) => fail folder.error(name, reason)
+  }
+
+  target.strip_prefix("{top}/") else fail folder.error(name, :denied)
+}
