@@ -293,6 +293,23 @@ test "an earlier build's log gives the warning too, even if it has no whole comm
   })
 }
 
+test "a log that has gained a byte or lost a sector is refused, and left alone" with scenarios {
+  (at, lost, gained) = each((32, 0, "x"), (512, 512, ""))
+  with_tool(() => {
+    input = List.filled_by(100, i => "k{i}\tv\ncommit\n").join("")
+    expect run_command("apply db", input).exit_code == 0
+    good = file_bytes("db/log")
+    shifted = concat([good[..at], gained, good[at + lost..]])
+    write_file("db/log", shifted)
+
+    for command in ["check db", "put db a 1"] {
+      outcome = run_command(command)
+      expect outcome.exit_code == 3 and outcome.stderr.ends_with("of the log is corrupt\n")
+      expect files_in("db") == [("log", shifted)]
+    }
+  })
+}
+
 test "every command warns once of a dropped end, until a writer has cut it off" with scenarios {
   (command, is_writer) = each(
     ("get db a", false),
