@@ -18,6 +18,7 @@ Is it all right that `scan` now writes a key's leading `#` as `\x23`? The ticket
 12. Applying what `scan` printed to a new store gives exactly the same keys and values, whatever their bytes.
 13. Input to `apply` with comments does and prints exactly what it would with an empty line in place of each. A comment is a line whose first byte is `#`, and it needs its newline like any other.
 14. A command never changes a store other than the one that it locked, and what it reports as done is in that one.
+15. A log that's refused is left untouched.
 
 ## Other rules
 - A page's generation counts every logged change, and goes on counting when the page is freed and reused.
@@ -39,7 +40,7 @@ Is it all right that `scan` now writes a key's leading `#` as `\x23`? The ticket
 - `log` and `pages` may be links to other places in their folder, but not out of it. A link to a page file that's yet to be made can't go by `..` or by another link.
 - A writer waits for every other command on the store, and readers wait for a writer. So don't pipe a long `scan` into `put` or `delete` on the same store.
 - `apply` holds all of its input in memory before it opens the store, and is then a writer until it ends. So whatever reads its output mustn't wait for that store.
-- Damage to the log's last commit can't be told from a torn write, so that commit is dropped, with the warning. Damage to an earlier one is refused, unless it also wipes out that commit's 16-byte head and every later one, or the log was cut short. Then all of those commits are dropped, with one warning.
+- Damage to the log's last commit can't be told from a torn write, so that commit is dropped, with the warning. Damage to an earlier one is refused, unless it also wipes out that commit's 16-byte head and every later one, or the log was cut short. Then all of those commits are dropped, with one warning. A later commit that has only moved, because bytes were lost or gained before it, counts if it's whole, within the limits that README.md gives.
 - A writer that can't print that warning, as when standard error is closed or on a full disk, changes nothing and exits with 2. A reader goes on.
 - A log that's restored from an earlier copy is refused if a checkpoint has since used more of it. Otherwise it looks like a store that never had the later commits.
 - A page that's corrupt or doesn't belong is refused by the commands that read it, and `check` reads them all. Other commands go on, and so does a checkpoint, after which it's still refused. A page that has records in the log is taken from those.

@@ -80,6 +80,13 @@ If the log ends in something that isn't a whole commit, a command that accepts t
 
 A crash during a commit can cause that, and then nothing finished is lost. So can damage to a finished commit, and the two look the same. Readers go on warning until a writer, which warns too, has cut the end off, so copy the log first if you want the remains.
 
+If a whole commit of this log lies past the damage, commands exit with 3 and change nothing, even if lost or gained bytes have shifted it. But a torn commit may hold a copy of a log in a value, and is still dropped. So are shifted commits that can't be told from that:
+- More than 1 MiB was lost before them. They're still refused if they come to more than a page (4 KB) and end the log, or if the loss was all inside one commit, after its 16-byte head.
+- They come to at most a page, and the damaged commit starts with 16 zeros, as after a power cut. They're still refused if they end the log and only zeros were added.
+- They come to at most a page and don't end the log, and a log's first 8 bytes appear in what would be dropped.
+
+The opposite mistake is rare. Where a torn commit holds pieces of another log, there's about one chance in 4,000 for each MiB of that log that they pass for shifted commits, and the store is refused. So may pieces from a longer, diverged copy of this very store. Cutting the log at the byte that the message names then opens it.
+
 A log that ends exactly after its header or a commit gives no warning, even if it once had more.
 
 ## Workloads
@@ -142,7 +149,7 @@ Recovery (src/history.stet states the rule):
 - Recovery never refuses the records that the logger made as being out of order or replaying wrongly. That a sound store passes its other checks, and so opens, is only tested.
 
 Files:
-- The bytes that are made of a commit, a log's header or a page read back as the same thing. A log that's accepted gives its commits in order, up to the first that isn't whole. Telling a torn end from damage is only tested.
+- The bytes that are made of a commit, a log's header or a page read back as the same thing. A log that's accepted gives its commits in order, up to the first that isn't whole. Telling a torn end from damage, shifted or not, is only tested.
 - If the log's header lists checksums, an intact page from the disk is accepted exactly when its checksum is the listed one. That different pages get different checksums is only tested, and about one wrong page in four billion would pass.
 - A checkpoint saves a header that lists every page: a changed one as it was written, and any other as the last header had it. What it lists for the unchanged pages of an earlier build's store is only tested.
 - When recovery accepts a log, it tries to print one warning if it drops the end, and otherwise none. A log isn't saved without that end until the warning has been printed, and a reader never cuts it off. The warning's words are only tested.

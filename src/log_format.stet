@@ -12,7 +12,7 @@ must only panic explicitly
 import crc
 import xxh
 import ./logger { Commit, Version }
-import ./page { Damaged, PageNumber }
+import ./page { Damaged, PageNumber, page_size }
 
 const magic = "selflog2"
 const old_magic = "selflog1"
@@ -119,8 +119,110 @@ pub fn parse(log: [u8]) -> LogContents fails Damaged {
     if has_frame_head(log, header, at) { fail damaged_commit(end) }
   }
 
+  if has_shifted_commit(log, header, end) { fail damaged_commit(end) }
   LogContents { header, commits, end }
 }
+
+// Whether whole commits of this log lie past `end`, because it has lost or gained bytes before
+// them.
+fn has_shifted_commit(log: [u8], header: LogHeader, end: Size) -> Bool {
+  require end <= log.size
+
+  // A value may hold a copy of this log, but its frames were written before that value's commit
+  // ends.
+  var earliest: Int = end
+  if has_frame_head(log, header, end) { earliest += frame_head_size + Int(log.load_le64(end)) }
+
+  // A power cut may leave zeros for a head, and then nothing says where its commit ends.
+  is_head_blank = log[end..].starts_with([u8(0); frame_head_size])
+  may_hold_copy = is_head_blank or log[end..].contains(magic) or log[end..].contains(old_magic)
+
+  var at = end
+  while at < log.size {
+    run = run_at(log, header, at) else {
+      at += 1
+      continue
+    }
+
+    if run.last_place >= earliest
+        and is_own_run(
+          is_near: run.shift >= -max_likely_loss or at - run.shift == earliest,
+          is_long: run.end - at > page_size,
+          ends_log: run.end == log.size,
+          follows_torn_start: is_head_blank and log[end..at].any(byte => byte != 0),
+          may_hold_copy: may_hold_copy,
+        ) {
+      return true
+    }
+
+    at = run.end
+  }
+
+  false
+}
+
+// Another log's frame seems to have been written at a random place in 4 GiB, so it seldom seems to
+// have moved back by less than this.
+const max_likely_loss = 1 << 20
+
+// Tells this log's own frames from what a torn commit may have in it, which is a copy of some log
+// in a value, or another log's old blocks. A value is logged a page at a time, and more of its
+// commit always follows, so a copy is never long, and ends the log only if it's torn just there.
+table is_own_run(
+  is_near: Bool,
+  is_long: Bool,
+  ends_log: Bool,
+  follows_torn_start: Bool,
+  may_hold_copy: Bool,
+) -> Bool {
+  _     | true | true | _     | _     => true
+  false | _    | _    | _     | _     => false
+  true  | true | _    | _     | _     => true
+  true  | _    | true | false | _     => true
+  true  | _    | _    | _     | false => true
+  _     | _    | _    | _     | _     => false
+}
+
+// Whole frames that lie one after another, each `shift` bytes past the place that it was written.
+data Run { shift: Int, last_place: Size, end: Size }
+
+fn run_at(log: [u8], header: LogHeader, at: Size) -> Run? {
+  claim if result is some(run) { at < run.end <= log.size }
+
+  var run = try frame_at(log, header, at)
+  while frame_at(log, header, run.end) is some(next) and next.shift == run.shift { run = next }
+  run
+}
+
+// Finds a whole frame, wherever it was written.
+fn frame_at(log: [u8], header: LogHeader, at: Size) -> Run? {
+  claim if result is some(run) { at < run.end <= log.size }
+
+  head = try log.slice(at, at + frame_head_size)
+  payload = try log[at + frame_head_size..].slice(0, try Size.of(head.load_le64(0)))
+
+  // Decoding gives up at once on stray bytes, where a checksum would read all that they claim.
+  if logger.decode_commit(payload) is none or crc.crc32c(0, payload) != head.load_le32(8) {
+    return none
+  }
+
+  place =
+    try Size.of(at ^ Int(place_change(head.load_le32(12) ^ head_checksum(header, at, head[..12]))))
+  Run { shift: at - place, last_place: place, end: at + frame_head_size + payload.size }
+}
+
+// Returns the bits of a place that make this change to its `head_checksum`. A CRC is linear, so
+// this runs it backward over the place's 8 bytes and the head's 12.
+fn place_change(checksum_change: u32) -> u32 {
+  var bits = checksum_change
+  for _ in 0..8 * 20 {
+    bits = if bits >> 31 == 1 { ((bits ^ crc32c_polynomial) <<% 1) | 1 } else { bits <<% 1 }
+  }
+
+  bits
+}
+
+const crc32c_polynomial: u32 = 0x82f6_3b78
 
 // Where these commits end, or none unless the log's first frames hold exactly them.
 spec fn end_of(log: [u8], header: LogHeader, commits: [Commit]) -> Int? {
