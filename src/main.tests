@@ -600,6 +600,21 @@ test "a store's files may be links to other places in its folder" with scenarios
   })
 }
 
+// A file's mode, owner and group, or none if it's missing.
+fn access_to(name: Str) -> (Int, Int, Int)? {
+  found = try by_hand(() => file_details.metadata("db/{name}", follow: true))
+  (found.mode, found.user, found.group)
+}
+
+test "a checkpoint keeps a private store private" with scenarios {
+  with_tool(() => {
+    _ = succeed("put db password hunter2")
+    by_hand(() => file_details.chmod("db/log", 0o600))
+    _ = succeed("checkpoint db")
+    expect access_to("pages")?.0 == 0o600
+  })
+}
+
 test "whatever fails, a command happens wholly or not at all" with scenarios {
   command = each(StoreCommand.put, :put_long, :delete, :checkpoint)
   with_store(() => check_all_or_nothing(command.arguments, reads: ["scan db"]))
