@@ -19,6 +19,7 @@ Is it all right that `scan` now writes a key's leading `#` as `\x23`? The ticket
 13. Input to `apply` with comments does and prints exactly what it would with an empty line in place of each. A comment is a line whose first byte is `#`, and it needs its newline like any other.
 14. A command never changes a store other than the one that it locked, and what it reports as done is in that one.
 15. A log that's refused is left untouched.
+16. A new page file is never open to more people than the log, even briefly.
 
 ## Other rules
 - A page's generation counts every logged change, and goes on counting when the page is freed and reused.
@@ -37,6 +38,7 @@ Is it all right that `scan` now writes a key's leading `#` as `\x23`? The ticket
 - `put` and `delete` warn on standard error if a description didn't match, and still succeed.
 - What a reader has seen survives a power cut. For that, the first reader after an unfinished commit saves the log afresh. If it can't, for lack of room or permission, it reads anyway, and a commit whose sync failed may yet vanish.
 - If a store's folder is moved or replaced during a command, or a link to it is switched, the command finishes on the one that it opened, or fails with 2. That doesn't cover files that are copied or moved into the folder meanwhile.
+- A crash during the first checkpoint may leave an empty `pages.unfinished~`, which the next one removes.
 - `log` and `pages` may be links to other places in their folder, but not out of it. A link to a page file that's yet to be made can't go by `..` or by another link.
 - A writer waits for every other command on the store, and readers wait for a writer. So don't pipe a long `scan` into `put` or `delete` on the same store.
 - `apply` holds all of its input in memory before it opens the store, and is then a writer until it ends. So whatever reads its output mustn't wait for that store.

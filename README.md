@@ -17,7 +17,7 @@ A key-value store whose log records check themselves. For each change to a page 
     ./selflog checkpoint fruit    # moves them into the page file
     ./selflog check fruit         # verifies the whole tree
 
-A store is a folder with two files, `log` and `pages`. Every command begins by recovering from them. An empty third, `log.unsynced`, marks a commit that may not have reached the disk.
+A store is a folder with two files, `log` and `pages`. Every command begins by recovering from them. An empty third, `log.unsynced`, marks a commit that may not have reached the disk. The first checkpoint makes `pages`, with the log's permissions whatever the umask, and with its owner and group where this user may set them. From then on each file keeps its own.
 
 The exit code is 1 for a key that `get` doesn't find, 2 for a wrong command line, a bad line of input or a failed file operation, 3 for a damaged store, and 4 if a workload or `apply` finds a bug that wasn't planted.
 
@@ -186,5 +186,6 @@ Files:
 - That a commit is all or nothing, with a simulated kill, power cut or disk failure at each file operation, and with real kills.
 - That a power cut doesn't take back what a reader has seen, even after a failed sync.
 - That keys and values are stored as they were typed, even if they aren't UTF-8.
+- That a new page file gets the log's permissions, and is at no moment more open.
 - That two commands at once act as if one ran after the other.
 - How small the differences, moves and images are, and the report's figures.

@@ -53,6 +53,8 @@ claim never uses files except [
   io.Folder.exists,
   io.Folder.read,
   io.Folder.save,
+  io.Folder.stage,
+  io.Folder.rename_new,
   io.Folder.sync,
   io.Folder.remove,
   io.Folder.open,

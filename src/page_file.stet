@@ -85,6 +85,7 @@ pub fn PageFile.write_checkpoint(
   claim if succeeds { is_synced() }
   claim before io.File.sync(file) { is_page_file(folder, file) }
 
+  if @file is none { create(folder) }
   file = folder.opened.open_to_write(folder.pages)
 
   // If an earlier try added blocks and its sync failed, writing them again may not save them.
@@ -102,6 +103,15 @@ pub fn PageFile.write_checkpoint(
 
   file.sync()
   @file = file
+}
+
+// Makes an empty page file with the log's permissions, owner and group. It gets its name last, or a
+// crash could leave one that the store's own users can't open.
+fn create(folder: LockedFolder) {
+  draft = "{folder.pages}.unfinished~"
+  folder.opened.remove(draft, durable: false)
+  folder.opened.stage(folder.log, [], at: draft)
+  folder.opened.rename_new(draft, folder.pages)
 }
 
 spec fn is_page_file(folder: LockedFolder, file: io.File) -> Bool {

@@ -9,6 +9,7 @@ fn version(generation: Generation) -> Version { Version { generation, page: samp
 
 // A file of two pages, from a checkpoint of the first 500 bytes of the third log.
 fn sample_file() -> PageFile {
+  io.save("log", "")
   folder = locked_folder.lock(".", shared: false)
   var file = PageFile.open(folder)
   file.write_checkpoint(folder, third_log, 500, Map.of_pairs([
