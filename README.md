@@ -57,6 +57,12 @@ All of the input is read before the store is locked, so this finishes however lo
 
 Loading 400,000 lines of about 70 bytes as one commit takes 4 to 5 seconds and 330 MB of memory. With lines of 300 bytes, it's 8 seconds and 1.3 GB. A commit's pages and records stay in memory, so `commit` lines help with larger input.
 
+## Several commands at once
+
+Readers run together, and need no write access. A writer has the store to itself. While one is waiting, new readers wait too, so it gets in once those that were there have finished.
+
+They don't wait while a long reader keeps the writer out anyway, since that may be a `scan` whose output they're working through. A reader is long after 2 seconds, or after as long as the writer has waited, up to 16. So a `scan` that's piped into `get`s pauses once when a writer arrives, and then goes on at full speed. Readers that each take over 16 seconds, and always overlap, still keep a writer out, and so do an earlier build's. A writer that's suspended while it waits costs each reader half a second or so.
+
 ## Pages that don't belong
 
 The log's header lists a checksum for each page, and a command that reads a page which doesn't match exits with 3. That catches an older copy of the page, and one from another store or from a copy of this one that has diverged.
@@ -188,4 +194,5 @@ Files:
 - That keys and values are stored as they were typed, even if they aren't UTF-8.
 - That a new page file gets the log's permissions, and is at no moment more open.
 - That two commands at once act as if one ran after the other.
+- That short readers can't keep a writer out, and that a waiting writer can't hang a `scan` that's piped into `get`s.
 - How small the differences, moves and images are, and the report's figures.

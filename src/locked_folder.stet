@@ -5,6 +5,7 @@ import file_details
 import io
 import system
 import unix { FileInfo }
+import ./turns
 
 // `log` and `pages` are the names that those two files have below `opened`.
 pub type LockedFolder {
@@ -17,7 +18,7 @@ pub type LockedFolder {
 // Readers share the lock.
 pub fn lock(path: Path, shared: Bool) -> LockedFolder {
   opened = io.Folder.open_to_edit(path)
-  held = opened.lock(shared: shared)
+  held = if shared { turns.lock_to_read(opened) } else { turns.lock_to_write(opened) }
   (log, pages) = (follow_link(opened, path, "log"), follow_link(opened, path, "pages"))
   LockedFolder { lock: held, opened, log, pages }
 }

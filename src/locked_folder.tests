@@ -69,7 +69,7 @@ test "readers that another reader waits for are held up just once, however many 
     () => tasks.map_index(count, index => hold_after(gap * (index + 1), shared: false)),
   )
 
-  expect waited < 1500ms
+  expect waited < 2500ms
 }
 
 test "a pipeline finishes even if it began long after the writer" {
