@@ -70,6 +70,26 @@ test "keys may come in rising or falling order" {
   expect depth(opened.pager) >= 4
 }
 
+// The pages that a new store takes for these keys, in this order.
+fn pages_for(keys: [Text]) -> Int {
+  var opened = store.open_or_create("db"), model: Model = Map()
+  opened.commit(
+    (edit pager) => for key in keys {
+      put(edit pager, key, "v")
+      model[copy key.bytes] = "v".bytes
+    }
+  )
+
+  expect_same(opened.pager, model)
+  opened.pager.page_count
+}
+
+test "long keys that fall, among shorter ones, take no more than a page each" {
+  rising = List.filled_by(90, i => i.zero_pad(900))
+  falling = List.filled_by(200, i => 64.zero_pad(900) + (200 - i).zero_pad(100))
+  expect pages_for(rising + falling) <= 290
+}
+
 test "whatever is faulty, the tree agrees with a map as it grows, and shrinks to nothing" (
   seed: u32,
   faulty: List<OperationKind>,
