@@ -90,6 +90,36 @@ test "long keys that fall, among shorter ones, take no more than a page each" {
   expect pages_for(rising + falling) <= 290
 }
 
+// The fewest cells that this node, or any below it, has.
+fn fewest_cells(pager: Pager, page: Page) -> Int {
+  var fewest: Int = node.count(page)
+  if node.header(page).level > 0 {
+    for slot in 0..node.count(page) {
+      fewest = min(fewest, fewest_cells(pager, read_child(pager, page, slot)))
+    }
+  }
+
+  fewest
+}
+
+test "in any order and of any lengths, new keys take no more than a page each" (seed: u32) {
+  var rng = random.new(seed), keys = Set<Text>()
+  for _ in 0..4 {
+    (place, order) = (rng.below(10), rng.below(3))
+    shortest = [10, 600, 800, 900, max_key_size][rng.below(5)]
+    for i in 0..30 {
+      size = shortest + rng.below(max_key_size - shortest + 1)
+      keys.add("{place}.{[100 + i, 999 - i, rng.below(1000)][order]}".pad_end(size, '-'))
+    }
+  }
+
+  expect pages_for(keys.keys()) <= keys.size
+
+  // That bound holds at any size if every node has two cells.
+  found = store.snapshot("db")
+  expect fewest_cells(found.pager, found.pager.read(root)) >= 2
+}
+
 test "whatever is faulty, the tree agrees with a map as it grows, and shrinks to nothing" (
   seed: u32,
   faulty: List<OperationKind>,
