@@ -1,7 +1,7 @@
 # Notes
 
 ## Open questions
-Is it all right that `scan` now writes a key's leading `#` as `\x23`? The ticket for comments doesn't mention `scan`, but `apply` would skip that key's line, against rule 12. A scan that an earlier build saved still has the bare `#`, and can't be told from a put that was switched off, so `apply` skips those keys without a word. README.md says how to load one.
+How short is a short value, in "about a page a key"? I took it to be one that fits in the leaf, so that the key and the value have at most 1,010 bytes together. Beside a key of 1,000 bytes, a value of 11 has always taken a page of its own, which makes two pages a key. Larger cells would mend that, but earlier builds couldn't always split such a leaf.
 
 ## Rules that must always hold
 1. A record is logged only if replaying it reproduces the new page byte for byte.
@@ -25,6 +25,7 @@ Is it all right that `scan` now writes a key's leading `#` as `\x23`? The ticket
 - A page's generation counts every logged change, and goes on counting when the page is freed and reused.
 - A change whose operation record doesn't replay correctly still commits, under the smallest description that does, and the mismatch is reported. The page that the tree made is taken to be the right one.
 - A key has at most 1,000 bytes, so that a node always holds four. A value has no limit. Either may be empty.
+- New keys with short values take about a page each at worst, in any order. A tree that an earlier build bloated stays that size, and `scan | apply` makes a compact copy.
 - Keys and values are the bytes that were typed, UTF-8 or not. A key that an earlier build stored with escapes goes by the bytes that `scan` shows.
 - A key or a value that starts with a dash has to follow `--`, unless it looks like a negative number. Without that it's a wrong command line, even if it's `-h` or `--help`: `put`, `get` and `delete` print their help only if it's asked for before STORE, and not after.
 - `put` creates its store if there's none, and so does `apply`, even with empty input. `workload` refuses one that exists. A crash during any of them can leave an empty store.

@@ -183,6 +183,7 @@ Files:
 ## What's only tested
 
 - The B+ tree and the layout of its pages, against plain models, with and without the faults.
+- That new keys with short values take at most about a page each, in any order. It's proved only that a split picks a place with two cells on each side.
 - That stores which earlier builds wrote (src/golden/stores) still read the same, and that each operation replays a sample to the same bytes as it did in the first.
 - That a mismatch which wasn't planted gives the warning of `put` and `delete`, and exit code 4 from a workload or `apply`.
 - That `apply` prints every mismatch with its line, and after a crash has the commits that it printed and at most one more.

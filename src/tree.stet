@@ -136,14 +136,14 @@ fn split(edit pager: Pager, branches: [Step], step: Step, cell: Cell) {
   )
 }
 
-// Returns how many cells it takes to reach half of their bytes, leaving at least one.
+// Returns how many cells it takes to reach half of their bytes, leaving at least two.
 fn lower_half_size(cells: [Cell]) -> Size {
   // A full node has four cells or more. With two in each half, a tree has fewer nodes than keys.
   claim if cells.size >= 4 { 2 <= result <= cells.size - 2 }
 
   half = cells.sum(cell => cell.footprint()) / 2
   var kept = 0, bytes = 0
-  while bytes < half and kept < cells.size - 1 {
+  while (kept < 2 or bytes < half) and kept < cells.size - 2 {
     bytes += cells[kept].footprint()
     kept += 1
   }

@@ -21,6 +21,13 @@ sed 's/old/new/' entries > expected
 [ "$("$PROGRAM" apply noted comments)" = "committed through line 400002" ]
 [ "$("$PROGRAM" scan noted)" = "$(printf 'a\t1')" ]
 
+# The longest keys, in falling order among shorter ones, take at most a page each.
+{ seq -f %0900g 0 8999; seq -f "$(printf %0900d 4096)%0100g" 100000 -1 1; } |
+  awk '{ print $0 "\tv" }' | "$PROGRAM" apply falling > /dev/null
+"$PROGRAM" check falling | grep -q '^sound: 109,000 keys'
+[ "$(wc -c < falling/pages)" -le $((109000 * 4096)) ]
+rm -r falling
+
 # FILE may be a pipe, and needn't be UTF-8.
 mkfifo pipe
 printf 'caf\351\t\377\177\n' > pipe &
