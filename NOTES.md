@@ -46,4 +46,5 @@ How short is a short value, in "about a page a key"? I took it to be one that fi
 - Damage to the log's last commit can't be told from a torn write, so that commit is dropped, with the warning. Damage to an earlier one is refused, unless it also wipes out that commit's 16-byte head and every later one, or the log was cut short. Then all of those commits are dropped, with one warning. A later commit that has only moved, because bytes were lost or gained before it, counts if it's whole, within the limits that README.md gives.
 - A writer that can't print that warning, as when standard error is closed or on a full disk, changes nothing and exits with 2. A reader goes on.
 - A log that's restored from an earlier copy is refused if a checkpoint has since used more of it. Otherwise it looks like a store that never had the later commits.
-- A page that's corrupt or doesn't belong is refused by the commands that read it, and `check` reads them all. Other commands go on, and so does a checkpoint, after which it's still refused. A page that has records in the log is taken from those.
+- A page that has no records in the log, and is corrupt or doesn't belong, is refused by the commands that read it, and `check` reads them all. Other commands go on, and so does a checkpoint, after which it's still refused.
+- A page that has records in the log is taken from those, even if its block is corrupt. But if the block is intact, and at a generation that they don't cover, as an old copy is, every command refuses the whole store.

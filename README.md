@@ -19,6 +19,8 @@ A key-value store whose log records check themselves. For each change to a page 
 
 A store is a folder with two files, `log` and `pages`. Every command begins by recovering from them. An empty third, `log.unsynced`, marks a commit that may not have reached the disk. The first checkpoint makes `pages`, with the log's permissions whatever the umask, and with its owner and group where this user may set them. From then on each file keeps its own.
 
+Hard links, as from `cp -al`, make no backup. The two folders share their files, and once either has checkpointed a change, the other is refused as damaged, even if it's the original. Copy the files while no writer is running.
+
 The exit code is 1 for a key that `get` doesn't find, 2 for a wrong command line, a bad line of input or a failed file operation, 3 for a damaged store, and 4 if a workload or `apply` finds a bug that wasn't planted.
 
 ## Your own changes
@@ -38,6 +40,8 @@ In a key or a value, `\xNN` is that byte. A backslash or a byte below 32 has to 
 
 A `#` anywhere else in a line is an ordinary byte, so `delete pear # old` deletes the key `pear # old`. To put a key that starts with `#`, write that byte as `\x23`, as `scan` does. Earlier builds didn't, so pass a scan that one of them saved through `sed 's/^#/\\x23/'`, or those keys are skipped as comments.
 
+A byte order mark becomes part of the first line, so save FILE without one. It would join the first key, where `scan` prints it unseen, and a `#` after it starts no comment.
+
 It prints each commit as soon as that's durable, after its mismatches and the lines that caused them:
 
     printf 'pear\tgreen\napple\tred\ndelete pear\n' | ./selflog apply mine --fault remove
@@ -54,6 +58,8 @@ After a crash or a failure, the store has every commit that was printed, and at 
 All of the input is read before the store is locked, so this finishes however long the scan is. No other command comes between the commits, though one may come between the scan and the first of them.
 
     ./selflog scan fruit | sed 's/red$/ripe/' | ./selflog apply fruit
+
+If the scan fails, `scan | apply` still commits what it had printed, and without `pipefail` the exit code is 0. To get all or nothing, scan into a file, and apply that only if the scan succeeded.
 
 Loading 400,000 lines of about 70 bytes as one commit takes 4 to 5 seconds and 330 MB of memory. With lines of 300 bytes, it's 8 seconds and 1.3 GB. A commit's pages and records stay in memory, so `commit` lines help with larger input.
 
@@ -162,7 +168,7 @@ Files:
 - A commit that succeeds has added all of its records to the log in one piece, and then synced it.
 - Before a checkpoint replaces the log, it has written every changed page to the page file, and synced that file after the last write.
 - A command takes a lock before it reads either file. That it's the right lock, and is held to the end, is only tested.
-- A command opens its store's folder once, and reads and changes the store's files only through that handle, never by a path. That it then finishes on that store when another takes its place is only tested.
+- A command opens its store's folder just once, and changes files only through that handle, never by a path. That it then finishes on that store when another takes its place is only tested.
 - Opening a store doesn't rewrite its log until recovery has accepted it. That a refused store is left alone in every other way is only tested.
 
 `apply`:

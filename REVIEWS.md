@@ -1,5 +1,7 @@
 # Reviews
 
+Each entry is about the commit that it names. Bugs 1 to 4, and the page file's permissions, have since been mended.
+
 ## 2027-01-08, of commit 72a3f4d
 
 Two bugs, both seen in the built program.

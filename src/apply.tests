@@ -86,6 +86,26 @@ fn exists(path: Path) -> Bool {
   main_host().run_function(() => io.exists(path) catch _ { panic("the disk failed") })
 }
 
+test "a byte order mark is part of the first key" with scenarios {
+  with_tool(() => {
+    expect succeed("apply db", "\u{feff}pear\tgreen\npear\tripe\n") == committed_through([2])
+    expect succeed("scan db") == "pear\tripe\n\u{feff}pear\tgreen\n"
+  })
+}
+
+test "a long end that's no commit is dropped from an earlier build's log" with scenarios {
+  with_tool(() => {
+    remains = "what a crash left, which is no commit. ".repeat(15)
+    write_file("db/log", concat(["selflog1store345", [1], [u8(0); 11], "eSFX", remains]))
+    stderr = "selflog: warning: dropped the log's end from byte 32, so a commit may be lost\n"
+    expect run_command("check db")
+      == CommandResult { stdout: "sound: 0 keys, 0 levels, 0 pages (0 free)\n", stderr }
+    expect run_command("apply db", "\\x23tag\t1\ncheckpoint\npear\tgreen\n")
+      == CommandResult { stdout: committed_through([1, 3]), stderr }
+    expect succeed("scan db") == "\\x23tag\t1\npear\tgreen\n"
+  })
+}
+
 test "empty input creates a store, and a file that's missing doesn't" with scenarios {
   with_tool(() => {
     expect run_command("apply db missing.txt").exit_code == 2 and not exists("db")

@@ -17,6 +17,13 @@ pub type LockedFolder {
 
 // Readers share the lock.
 pub fn lock(path: Path, shared: Bool) -> LockedFolder {
+  claim never uses files except [
+    files.read,
+    io.Folder.open_to_edit,
+    io.Folder.lock,
+    system.Disk.lock,
+  ]
+
   opened = io.Folder.open_to_edit(path)
   held = if shared { turns.lock_to_read(opened) } else { turns.lock_to_write(opened) }
   (log, pages) = (follow_link(opened, path, "log"), follow_link(opened, path, "pages"))
