@@ -134,7 +134,8 @@ fn has_shifted_commit(log: [u8], header: LogHeader, end: Size) -> Bool {
   if has_frame_head(log, header, end) { earliest += frame_head_size + Int(log.load_le64(end)) }
 
   // A power cut may leave zeros for a head, and then nothing says where its commit ends.
-  is_head_blank = log[end..].starts_with([u8(0); frame_head_size])
+  zeros = log[end..].find_where(byte => byte != 0) else log.size - end
+  is_head_blank = zeros >= frame_head_size
   may_hold_copy = is_head_blank or log[end..].contains(magic) or log[end..].contains(old_magic)
 
   var at = end
@@ -149,7 +150,7 @@ fn has_shifted_commit(log: [u8], header: LogHeader, end: Size) -> Bool {
           is_near: run.shift >= -max_likely_loss or at - run.shift == earliest,
           is_long: run.end - at > page_size,
           ends_log: run.end == log.size,
-          follows_torn_start: is_head_blank and log[end..at].any(byte => byte != 0),
+          follows_torn_start: is_head_blank and zeros < at - end,
           may_hold_copy: may_hold_copy,
         ) {
       return true
@@ -206,8 +207,8 @@ fn frame_at(log: [u8], header: LogHeader, at: Size) -> Run? {
     return none
   }
 
-  place =
-    try Size.of(at ^ Int(place_change(head.load_le32(12) ^ head_checksum(header, at, head[..12]))))
+  checksum_change = head.load_le32(12) ^ head_checksum(header, at, head[..12])
+  place = try Size.of(at ^ Int(place_change(checksum_change)))
   Run { shift: at - place, last_place: place, end: at + frame_head_size + payload.size }
 }
 
