@@ -40,7 +40,7 @@ How short is a short value, in "about a page a key"? I took it to be one that fi
 - What a reader has seen survives a power cut. For that, the first reader after an unfinished commit saves the log afresh. If it can't, for lack of room or permission, it reads anyway, and a commit whose sync failed may yet vanish.
 - If a store's folder is moved or replaced during a command, or a link to it is switched, the command finishes on the one that it opened, or fails with 2. That doesn't cover files that are copied or moved into the folder meanwhile.
 - A crash during the first checkpoint may leave an empty `pages.unfinished~`, which the next one removes.
-- `log` and `pages` may be links to other places in their folder, but not out of it. A link to a page file that's yet to be made can't go by `..` or by another link.
+- `log` and `pages` may be links to other places in their folder, but not out of it. A link to a page file that's yet to be made has to name it directly, and not by way of another link.
 - A writer waits for every other command on the store, and readers wait for a writer that has it, or that's waiting for short readers. README.md says how long. So don't pipe a long `scan` into `put` or `delete` on the same store.
 - `apply` holds all of its input in memory before it opens the store, and is then a writer until it ends. So whatever reads its output mustn't wait for that store.
 - Damage to the log's last commit can't be told from a torn write, so that commit is dropped, with the warning. Damage to an earlier one is refused, unless it also wipes out that commit's 16-byte head and every later one, or the log was cut short. Then all of those commits are dropped, with one warning. A later commit that has only moved, because bytes were lost or gained before it, counts if it's whole, within the limits that README.md gives.

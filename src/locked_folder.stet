@@ -26,26 +26,34 @@ pub fn lock(path: Path, shared: Bool) -> LockedFolder {
 
   opened = io.Folder.open_to_edit(path)
   held = if shared { turns.lock_to_read(opened) } else { turns.lock_to_write(opened) }
-  (log, pages) = (follow_link(opened, path, "log"), follow_link(opened, path, "pages"))
+  log = follow_link(opened, "log", "{path}/log")
+  pages = follow_link(opened, "pages", "{path}/pages")
   LockedFolder { lock: held, opened, log, pages }
 }
 
 // An open folder follows no link, but a store's file may be a link to another place in its folder.
-// If `path` has come to lead elsewhere, that place is outside `folder`, and so is refused.
-fn follow_link(folder: io.Folder, path: Path, name: Str) -> Text {
+fn follow_link(folder: io.Folder, name: Str, path: Path) -> Text {
   if folder.stat(name)?.kind != :link { return name }
-
-  target = io.real_path("{path}/{name}") catch io.Error { reason: :missing, .. } {
-    // The file is yet to be made.
-    stored = system.decode_file_name(file_details.link_target_in(folder, name))
-    if not stored.starts_with("/") { return stored.trim_prefix("./") }
-    stored
-  }
 
   top = match FileInfo.real_path_of(folder.handle) {
     :ok(found) => found
     :failed(reason) => fail folder.error(name, reason)
   }
 
+  target = io.real_path(path) catch io.Error { reason: :missing, .. } {
+    // The file is yet to be made.
+    absolute(top, system.decode_file_name(file_details.link_target_in(folder, name)))
+  }
+
+  // If `path` has come to lead to another store, so has the target, which is then refused.
   target.strip_prefix("{top}/") else fail folder.error(name, :denied)
+}
+
+// Where a link in the folder `top` points.
+fn absolute(top: Str, target: Str) -> Text {
+  if target.starts_with("/") { return target }
+
+  var base = top, rest = target.trim_prefix("./")
+  while rest.strip_prefix("../") is some(after) { (base, rest) = (base.cut_last('/').0, after) }
+  "{base}/{rest}"
 }

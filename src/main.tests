@@ -583,12 +583,13 @@ test "whenever another store takes its place, a command acts on just one of them
 }
 
 test "a store's files may be links to other places in its folder" with scenarios {
-  (start, has_pages) = (each("", "./", "/here/db/"), each(false, true))
+  (start, has_pages) = (each("", "./", "../db/", "/here/db/", "here/"), each(false, true))
   with_tool(() => {
     _ = succeed("put db a 1")
-    if has_pages { _ = succeed("checkpoint db") }
+    if has_pages or start == "here/" { _ = succeed("checkpoint db") }
     by_hand(() => {
       io.make_folders("db/inner")
+      file_details.make_symlink(".", "db/here")
       for name in ["log", "pages"] {
         if io.exists("db/{name}") { io.rename("db/{name}", "db/inner/{name}") }
         file_details.make_symlink(system.any_path("{start}inner/{name}"), "db/{name}")
