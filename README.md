@@ -84,6 +84,8 @@ Until that checkpoint, such a store is unprotected against any intact block with
 
 The checkpoint can't tell either, so it adopts a wrong page that's already there and intact. A page that's corrupt then stays refused, even if a good copy is put back later, so restore it first if you can.
 
+A key that an earlier build stored with escapes, because it wasn't UTF-8, goes by the bytes that `scan` shows. A tree that an earlier build bloated stays that size, and `scan | apply` makes a compact copy.
+
 ## A log with a broken end
 
 If the log ends in something that isn't a whole commit, a command that accepts the store drops that end, and prints this once on standard error. N is the size of the part that's kept. The output and the exit code are as usual.
