@@ -402,9 +402,25 @@ test "a file that can't be read gives exit code 2" with scenarios {
 test "someone else's file named log is left alone" with scenarios {
   with_tool(() => {
     write_file("db/log", "Dear diary")
-    expect run_command("put db a 1")
+    expect run_command(each("put db a 1", "apply db"), "k\tv\n")
       == failure(3, "the store is damaged: the log has no valid header")
     expect read_file_bytes("db/log") == "Dear diary".bytes
+  })
+}
+
+test "a page file with no log, or even a link to none, isn't taken for an empty folder"
+    with scenarios {
+  with_tool(() => {
+    if each(false, true) {
+      write_file("db/pages", "x")
+    } else {
+      by_hand(() => {
+        io.make_folders("db")
+        file_details.make_symlink("elsewhere", "db/pages")
+      })
+    }
+
+    expect run_command("put db k v") == failure(3, "the store is damaged: the log is missing")
   })
 }
 
@@ -682,6 +698,48 @@ test "a workload reports its mismatches and sizes" with scenarios {
 }
 
 const expected_report: Str = embed "golden/workload.txt"
+
+test "a workload leaves its last log, even a full one, for a later checkpoint" with scenarios {
+  with_tool(() => {
+    options = "--pattern sequential --operations 4 --batch 2 --log-limit 1 --fault insert"
+    expect succeed("workload db {options}") == """
+      4 sequential operations in 2 commits made 6 page changes and 1 checkpoint
+
+      description         matched  logged  bytes  bytes if used alone
+      image                     3       0      0                  625
+      difference                3       0      0                  269
+      moves                     3       0      0                  257
+      operation                 3       3    233                  233
+      all four                          3    233
+      required images                   3    285
+      headers, checksums                     193
+      whole log                         6    711
+
+      operation  changes  mismatches  first mismatch  planted fault
+      format           2           0  -               -
+      insert           4           0  -               shifts one slot too few
+      remove           0           0  -               -
+      overwrite        0           0  -               -
+      compact          0           0  -               -
+      truncate         0           0  -               -
+      append           0           0  -               -
+      link             0           0  -               -
+
+      recovery reproduced every page from every log
+      sound: 4 keys, 1 level, 2 pages (0 free)
+
+      """
+
+    expect succeed("log db") == """
+      commit  page  generation  description  bytes
+           1     2           3  image          269
+           1     2           4  operation       27
+
+      """
+    expect succeed("checkpoint db") == ""
+    expect succeed("log db") == "commit  page  generation  description  bytes\n"
+  })
+}
 
 test "put and delete warn of a wrong record, and still succeed"
     with scenarios, Recorder = OffByOne {} {
