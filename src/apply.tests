@@ -3,6 +3,7 @@ import server/scenarios {
   CommandResult, check_concurrent, main_host, power_loss, read_file_bytes, run_command,
   start_command, write_file,
 }
+import ./line_format
 import ./log_format
 import ./main
 import ./pager { Recorder }
@@ -159,7 +160,10 @@ test "a scan applied to a new store gives the same bytes" with scenarios {
   with_tool(() => {
     // The scan starts with a byte-order mark, which is part of its first key.
     bytes = List.filled_by(256, byte => u8(byte))
-    _ = succeed("apply old", report.entry("\u{feff}", "\r") + report.entry(bytes.reversed(), bytes))
+    _ = succeed(
+      "apply old",
+      line_format.entry("\u{feff}", "\r") + line_format.entry(bytes.reversed(), bytes),
+    )
     entries = succeed("scan old")
     expect entries.starts_with("\u{feff}\t\\x0d\n")
     expect succeed("apply db", entries) == committed_through([2]) and succeed("scan db") == entries
@@ -324,7 +328,7 @@ fn workload_as_input() -> Text {
   var traffic = Traffic.new(:mixed, 200, 1), input = ""
   for count in 1..=900 {
     match traffic.next() {
-      :put(key, value) => input.add(report.entry(key, value))
+      :put(key, value) => input.add(line_format.entry(key, value))
       :delete(key) => input.add("delete {key.utf8_lossy()}\n")
     }
 

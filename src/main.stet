@@ -5,6 +5,7 @@ import io
 import system { raw_name_bytes }
 import ./apply
 import ./audit
+import ./line_format
 import ./locked_folder
 import ./log_format
 import ./page { Damaged, Malformed }
@@ -133,7 +134,9 @@ fn run(command: Command) {
     }
     :scan(folder) => {
       found = store.snapshot(folder.path())
-      io.with_stdout(add => tree.scan(found.pager, (key, value) => add(report.entry(key, value))))
+      io.with_stdout(
+        add => tree.scan(found.pager, (key, value) => add(line_format.entry(key, value)))
+      )
     }
     :apply(folder, file, options) => apply.run(folder.path(), file?.path(), options)
     :checkpoint(folder) => {

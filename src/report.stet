@@ -6,7 +6,6 @@ import ./candidates { Method }
 import ./faults
 import ./log_format { LogContents }
 import ./operations { OperationKind }
-import ./script
 import ./tally { Amount, Mismatch, Tally }
 import ./traffic { Pattern }
 import ./workload { Findings }
@@ -108,52 +107,4 @@ pub fn records(log: LogContents) -> Text {
   }
 
   unicode.format_table(rows, [:right, :right, :right, :left, :right])
-}
-
-// One line of a scan. Backslashes, control characters and bytes that aren't UTF-8 are escaped, so
-// that a line is always one entry.
-pub fn entry(key: [u8], value: [u8]) -> Text { "{escaped_key(key)}\t{escaped(value)}\n" }
-
-// To `apply`, a line that starts with # is a comment.
-fn escaped_key(key: [u8]) -> Text {
-  if key is ['#', ..] { "\\x23{escaped(key[1..])}" } else { escaped(key) }
-}
-
-fn escaped(bytes: [u8]) -> Text {
-  claim script.meaning(result.bytes) == bytes
-
-  var out = "", at = 0
-  while at < bytes.size {
-    invariant script.meaning(out.bytes) == bytes[..at]
-
-    if bytes.decode_char(at) is some((char, size)) and is_plain(char) {
-      prove "{char}".bytes == bytes[at..at + size]
-      proof script.plain_bytes_mean_themselves(bytes[at..at + size])
-      proof script.meanings_join(out.bytes, bytes[at..at + size])
-      out.push_char(char)
-      at += size
-    } else {
-      spec escape = "\\x{Int(bytes[at]).hex(2)}".bytes
-      proof script.meanings_join(out.bytes, escape)
-      out.add("\\x{Int(bytes[at]).hex(2)}")
-      at += 1
-    }
-  }
-
-  out
-}
-
-fn is_plain(char: Char) -> Bool {
-  not (char is '\\' | '\t' | '\n' or char.is_unsafe_to_print())
-}
-
-test "an entry is one line, whatever it holds" {
-  expect entry("a\tb\\", "é\n") == "a\\x09b\\x5c\té\\x0a\n"
-  expect entry([0xff, 'a'], [0x1b, 0x0d]) == "\\xffa\t\\x1b\\x0d\n"
-}
-
-test "a # is escaped only where it would start the line" {
-  expect entry("#", "#") == "\\x23\t#\n"
-  expect entry("##\n", "") == "\\x23#\\x0a\t\n"
-  expect entry(" #", "a#") == " #\ta#\n"
 }

@@ -1,5 +1,3 @@
-import ./report
-
 fn put(line: Int, key: [u8], value: [u8]) -> Change { Change { line, request: :put(key, value) } }
 
 fn delete(line: Int, key: [u8]) -> Change { Change { line, request: :delete(key) } }
@@ -50,11 +48,6 @@ test "a # anywhere else is an ordinary byte" {
       put(5, "#", ""),
     ]),
   ]
-}
-
-test "an escape has digits in either case, and is decoded just once" {
-  expect unescape(`\x4a\x4A\xfF\x00`) == ['J', 'J', 0xff, 0]
-  expect unescape(`\x5cx41\x411`) == `\x41A1`.bytes
 }
 
 test "any byte stands for itself, apart from a backslash and those below 32" {
@@ -121,13 +114,13 @@ fn joined(pieces: [Piece]) -> List<u8> {
 
 test "a line of a scan is a put of the same bytes" (key: List<Piece>, value: List<Piece>) {
   stored_key = joined(key).first_items(1000).list()
-  expect parse(report.entry(stored_key, joined(value)))
+  expect parse(line_format.entry(stored_key, joined(value)))
     == [:commit([put(1, stored_key, joined(value))])]
 }
 
 test "a line of a scan is a put, whichever byte starts its key" {
   key = [u8(each(0..256)), '#']
-  expect parse(report.entry(key, key)) == [:commit([put(1, key, key)])]
+  expect parse(line_format.entry(key, key)) == [:commit([put(1, key, key)])]
 }
 
 table SampleLine | text: Str {
