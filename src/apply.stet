@@ -5,7 +5,7 @@ import io
 import ./audit
 import ./operations { OperationKind }
 import ./report
-import ./script { Batch, Step }
+import ./script { Action, Batch }
 import ./store { Store }
 import ./workload { Broken, Findings }
 
@@ -45,9 +45,9 @@ pub fn run(folder: Path, file: Path?, options: Options) {
 
   claim if succeeds and options.report { workload.is_rehearsed() }
 
-  steps = script.read(file)
+  actions = script.read(file)
   var current = Run.start(folder, options)
-  current.perform(steps)
+  current.perform(actions)
   if options.report { current.print_report() }
   if current.opened.pager.tally.unplanned_mismatches > 0 { fail Broken.unplanned_mismatch }
 }
@@ -59,19 +59,20 @@ fn Run.start(folder: Path, options: Options) -> Run {
   Run { opened, options, counted_from }
 }
 
-fn Run.perform(edit self, steps: [Step]) {
+fn Run.perform(edit self, actions: [Action]) {
   claim if succeeds {
-    Store.commit never failed and Store.commit.calls.size == steps.count(step => step is :commit(_))
+    Store.commit never failed
+      and Store.commit.calls.size == actions.count(action => action is :commit(_))
   }
 
   claim if succeeds {
     workload.rehearse_recovery never failed and @options == old @options
   }
 
-  for done, step in steps {
-    invariant Store.commit.calls.size == steps[..done].count(earlier => earlier is :commit(_))
+  for done, action in actions {
+    invariant Store.commit.calls.size == actions[..done].count(earlier => earlier is :commit(_))
 
-    match step {
+    match action {
       :commit(batch) => {
         // The store would take this itself, but wouldn't count it or rehearse recovery first.
         @checkpoint_if_full()
@@ -82,7 +83,7 @@ fn Run.perform(edit self, steps: [Step]) {
   }
 
   // Otherwise every reader would replay a full log, until the next writer came.
-  if steps.last() is some(:commit(_)) { @checkpoint_if_full() }
+  if actions.last() is some(:commit(_)) { @checkpoint_if_full() }
 }
 
 fn Run.commit(edit self, batch: Batch) {

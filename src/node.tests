@@ -1,5 +1,5 @@
 type Short = List<u8> where it.size <= 300
-type Step = insert(u8, Short, Short) | remove(u8) | overwrite(u8, u8) | repack(u8)
+type NodeStep = insert(u8, Short, Short) | remove(u8) | overwrite(u8, u8) | repack(u8)
 
 fn empty_leaf() -> Page {
   var page = blank_page
@@ -15,7 +15,7 @@ test "the layout, worked by hand" {
   expect page[0xfe9..] == [1, 0, 2, 0, 'k', 'v', 'w']
 }
 
-test "a node agrees with a plain list of cells" (steps: List<Step>) {
+test "a node agrees with a plain list of cells" (steps: List<NodeStep>) {
   var page = empty_leaf(), model = List<(List<u8>, List<u8>)>()
   for step in steps {
     match step {

@@ -1,6 +1,10 @@
-fn put(line: Int, key: [u8], value: [u8]) -> Change { Change { line, request: :put(key, value) } }
+fn put(line: Int, key: [u8], value: [u8]) -> NumberedRequest {
+  NumberedRequest { line, request: :put(key, value) }
+}
 
-fn delete(line: Int, key: [u8]) -> Change { Change { line, request: :delete(key) } }
+fn delete(line: Int, key: [u8]) -> NumberedRequest {
+  NumberedRequest { line, request: :delete(key) }
+}
 
 test "changes wait for a commit, a checkpoint or the end, and keep their lines" {
   expect parse("a\t1\n\ndelete b\ncommit\ncommit\nc\t\\x32\ncheckpoint\ncheckpoint\nd\t3\n\n") == [
@@ -133,7 +137,7 @@ table SampleLine | text: Str {
 }
 
 type AnnotatedLine = live(SampleLine) | switched_off(SampleLine) | note(List<u8>)
-type Reading = accepted(List<Step>) | refused(BadLine)
+type Reading = accepted(List<Action>) | refused(BadLine)
 
 fn reading(input: [u8]) -> Reading {
   :accepted(parse(input) catch bad { return :refused(bad) })
