@@ -3,30 +3,19 @@
 import cli
 import io
 import ./audit
-import ./operations { OperationKind }
 import ./report
 import ./script { Action, Batch }
+import ./session { Broken, Session, Settings }
 import ./store { Store }
-import ./workload { Broken, Findings }
+import ./tree
 
 pub data Options {
-  log_limit: Size = store.default_log_limit,  // take a checkpoint when the log reaches this size
-  fault: List<OperationKind>,                 // use this operation's faulty replay
-  all_faults: Bool,                           // use every faulty replay
-  report: Bool,                               // end with a report, as a workload does
+  report: Bool,  // end with a report, as a workload does
 }
 
-pub Options is cli.Cli { log_limit as "--log-limit BYTES" }
+pub Options is cli.Cli
 
-fn Options.faulty(self) -> List<OperationKind> {
-  if @all_faults { OperationKind.all } else { @fault }
-}
-
-// `findings` has the bytes of the logs that have been replaced, and `counted_from` is where this
-// run's own bytes start in the current one.
-type Run { opened: Store, options: Options, counted_from: Size, findings: Findings = Findings {} }
-
-pub fn run(folder: Path, file: Path?, options: Options) {
+pub fn run(folder: Path, file: Path?, settings: Settings, options: Options) {
   // The store isn't touched until all of the input has been read and accepted. That input may come
   // from a scan of the same store, which a lock would hold up.
   claim before store.open_or_create(_, _) { script.read returned _ and script.parse returned _ }
@@ -40,92 +29,65 @@ pub fn run(folder: Path, file: Path?, options: Options) {
 
   // For a report, no log is replaced or left until recovery from it has been rehearsed.
   claim before Store.checkpoint(_) {
-    if options.report { workload.is_rehearsed() }
+    if options.report { session.is_rehearsed() }
   } except [Store.commit]
 
-  claim if succeeds and options.report { workload.is_rehearsed() }
+  claim if succeeds and options.report { session.is_rehearsed() }
 
   actions = script.read(file)
-  var current = Run.start(folder, options)
-  current.perform(actions)
-  if options.report { current.print_report() }
+  opened = store.open_or_create(folder, settings.log_limit)
+  var current = Session.new(opened, settings.faulty(), rehearses: options.report)
+  perform(edit current, actions)
+
+  // Unlike a workload, this leaves no full log, which every reader would have to replay until the
+  // next writer came.
+  if actions.last() is some(:commit(_)) { current.checkpoint_if_full() }
+
+  if options.report {
+    findings = current.findings(recovered => audit.run(recovered))
+    io.write_stdout("\n{report.findings(findings, settings.faulty())}")
+  }
+
   if current.opened.pager.tally.unplanned_mismatches > 0 { fail Broken.unplanned_mismatch }
 }
 
-fn Run.start(folder: Path, options: Options) -> Run {
-  var opened = store.open_or_create(folder, options.log_limit)
-  opened.plant_faults(options.faulty())
-  counted_from = if opened.is_new { 0 } else { opened.log_size() }
-  Run { opened, options, counted_from }
-}
-
-fn Run.perform(edit self, actions: [Action]) {
+fn perform(edit current: Session, actions: [Action]) {
   claim if succeeds {
     Store.commit never failed
       and Store.commit.calls.size == actions.count(action => action is :commit(_))
   }
 
   claim if succeeds {
-    workload.rehearse_recovery never failed and @options == old @options
+    session.rehearse_recovery never failed and current.rehearses == old current.rehearses
   }
 
   for done, action in actions {
     invariant Store.commit.calls.size == actions[..done].count(earlier => earlier is :commit(_))
 
     match action {
-      :commit(batch) => {
-        // The store would take this itself, but wouldn't count it or rehearse recovery first.
-        @checkpoint_if_full()
-        @commit(batch)
-      }
-      :checkpoint => @checkpoint()
+      :commit(batch) => commit(edit current, batch)
+      :checkpoint => current.checkpoint()
     }
   }
-
-  // Otherwise every reader would replay a full log, until the next writer came.
-  if actions.last() is some(:commit(_)) { @checkpoint_if_full() }
 }
 
-fn Run.commit(edit self, batch: Batch) {
+fn commit(edit current: Session, batch: Batch) {
   // Nothing is printed of a commit until it's durable.
   claim before io.write_stdout(_) { Store.commit returned _ }
   claim if succeeds { Store.commit.calls.size == 1 and Store.commit never failed }
 
   var output = ""
-  @opened.commit(
-    (edit pager) => for change in batch {
+  current.commit(
+    batch.size,
+    (edit pager) => for numbered in batch {
       earlier = pager.mismatches.size
-      workload.perform(edit pager, change.request)
+      tree.perform(edit pager, numbered.request)
       for found in pager.mismatches[earlier..] {
-        output.add(report.mismatch_in_line(change.line, found))
+        output.add(report.mismatch_in_line(numbered.line, found))
       }
-    }
+    },
   )
 
   output.add(report.committed(batch[batch.size - 1].line))
   io.write_stdout(output)
-  @findings.operations += batch.size
-  @findings.commits += 1
-}
-
-fn Run.checkpoint_if_full(edit self) {
-  if @opened.is_log_full() { @checkpoint() }
-}
-
-fn Run.checkpoint(edit self) {
-  if @options.report { _ = workload.rehearse_recovery(@opened) }
-  @findings.log_bytes = @log_bytes()
-  @opened.checkpoint()
-  @counted_from = 0
-  @findings.checkpoints += 1
-}
-
-fn Run.log_bytes(self) -> Int { @findings.log_bytes + @opened.log_size() - @counted_from }
-
-fn Run.print_report(self) {
-  claim if succeeds { workload.rehearse_recovery returned _ }
-
-  census = audit.run(workload.rehearse_recovery(@opened))
-  found = Findings { ..@findings, log_bytes: @log_bytes(), tally: @opened.pager.tally, census }
-  io.write_stdout("\n{report.findings(found, @options.faulty())}")
 }

@@ -9,6 +9,7 @@ import ./main
 import ./pager { Recorder }
 import ./samples { OffByOne }
 import ./traffic { Traffic }
+import ./operations { OperationKind }
 
 fn with_tool(scene: fn()) { scenarios.run(main.main, autostart: false, scene) }
 

@@ -3,8 +3,7 @@
 
 must only panic explicitly
 
-import ./traffic { Request }
-import ./tree
+import ./tree { Request }
 
 pub type Line = request(Request) | commit | checkpoint | empty
 

@@ -13,10 +13,11 @@ import ./page_file { PageFile }
 import ./pager { OutOfPages, Pager }
 import ./report
 import ./script { BadLine }
+import ./session { Broken, Settings }
 import ./store { NoStore, Store, StoreExists }
 import ./tally { Tally }
 import ./tree
-import ./workload { Broken, Plan }
+import ./workload { Plan }
 
 // Records leave memory only by the two functions whose claims say that they're saved.
 claim never uses Pager.take_commit except [Store.commit]
@@ -73,15 +74,24 @@ claim never uses files except [
 // A key-value store whose log records are replayed, and compared with the page, before they're
 // committed.
 type Command =
-  | put(store: cli.File, key: Key, value: Text)  // set a key, creating the store if need be
-  | get(store: cli.File, key: Text)  // print a key's value
-  | delete(store: cli.File, key: Text)  // remove a key, if it's there
-  | scan(store: cli.File)  // print every key and value, in order
-  | apply(store: cli.File, file: cli.File?, apply.Options)  // run the changes in a file or in stdin
-  | checkpoint(store: cli.File)  // move the log's changes into the page file
-  | check(store: cli.File)  // recover the store in memory, and verify every page
-  | log(store: cli.File)  // list the records since the last checkpoint
-  | workload(store: cli.File, Plan)  // fill a new store, and report mismatches and log sizes
+  // set a key, creating the store if need be
+  | put(store: cli.File, key: Key, value: Text)
+  // print a key's value
+  | get(store: cli.File, key: Text)
+  // remove a key, if it's there
+  | delete(store: cli.File, key: Text)
+  // print every key and value, in order
+  | scan(store: cli.File)
+  // run the changes in a file or in stdin
+  | apply(store: cli.File, file: cli.File?, Settings, apply.Options)
+  // move the log's changes into the page file
+  | checkpoint(store: cli.File)
+  // recover the store in memory, and verify every page
+  | check(store: cli.File)
+  // list the records since the last checkpoint
+  | log(store: cli.File)
+  // fill a new store, and report mismatches and log sizes
+  | workload(store: cli.File, Plan, Settings)
 
 Command is cli.Cli
 
@@ -138,16 +148,17 @@ fn run(command: Command) {
         add => tree.scan(found.pager, (key, value) => add(line_format.entry(key, value)))
       )
     }
-    :apply(folder, file, options) => apply.run(folder.path(), file?.path(), options)
+    :apply(folder, file, settings, options) =>
+      apply.run(folder.path(), file?.path(), settings, options)
     :checkpoint(folder) => {
       var opened = store.open(folder.path())
       opened.checkpoint()
     }
     :check(folder) => io.write_stdout(report.census(audit.run(store.snapshot(folder.path()).pager)))
     :log(folder) => io.write_stdout(report.records(store.snapshot(folder.path()).log))
-    :workload(folder, plan) => {
-      findings = workload.run(folder.path(), plan)
-      io.write_stdout(report.findings(findings, plan.faulty(), plan.pattern))
+    :workload(folder, plan, settings) => {
+      findings = workload.run(folder.path(), plan, settings)
+      io.write_stdout(report.findings(findings, settings.faulty(), plan.pattern))
       if findings.tally.unplanned_mismatches > 0 { fail Broken.unplanned_mismatch }
     }
   }

@@ -6,9 +6,9 @@ import ./candidates { Method }
 import ./faults
 import ./log_format { LogContents }
 import ./operations { OperationKind }
+import ./session { Findings }
 import ./tally { Amount, Mismatch, Tally }
 import ./traffic { Pattern }
-import ./workload { Findings }
 
 // Only a workload has a pattern.
 pub fn findings(found: Findings, faulty: [OperationKind], pattern: Pattern? = none) -> Text {

@@ -4,7 +4,7 @@ must only panic explicitly
 
 import io
 import ./line_format { Problem }
-import ./traffic { Request }
+import ./tree { Request }
 
 // Lines count from 1.
 pub data NumberedRequest { line: Int, request: Request }

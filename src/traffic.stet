@@ -2,6 +2,7 @@
 
 import cli
 import random { Rng }
+import ./tree { Request }
 
 pub type Pattern =
   | sequential  // put new keys, in rising order
@@ -12,8 +13,6 @@ pub type Pattern =
 pub Pattern is cli.Cli
 
 pub type Positive = Int where it >= 1
-
-pub type Request = put(key: List<u8>, value: List<u8>) | delete(key: List<u8>)
 
 // `expected` is what a store should hold after the requests so far.
 pub type Traffic {

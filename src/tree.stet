@@ -19,6 +19,8 @@ const sparse_bytes = node.capacity / 4
 
 pub const max_key_size = 1000
 
+pub type Request = put(key: List<u8>, value: List<u8>) | delete(key: List<u8>)
+
 // A node on the way from the root to a key, and the slot in it that leads on or is the key's.
 data Step { number: PageNumber, slot: Size }
 
@@ -43,6 +45,13 @@ fn scan_below<E>(pager: Pager, page: Page, visit: fn([u8], [u8]) fails E) {
     } else {
       scan_below(pager, read_child(pager, page, slot), visit)
     }
+  }
+}
+
+pub fn perform(edit pager: Pager, request: Request) {
+  match request {
+    :put(key, value) => put(edit pager, key, value)
+    :delete(key) => _ = delete(edit pager, key)
   }
 }
 
