@@ -12,12 +12,12 @@ must only panic explicitly
 import crc
 import xxh
 import ./logger { Commit, Version }
-import ./page { Damaged, PageNumber, page_size }
+import ./page { Damaged, PageNumber }
 
 const magic = "selflog2"
 const old_magic = "selflog1"
 const checksums_at = 28
-const frame_head_size = 16
+pub const frame_head_size = 16
 
 // Each checkpoint starts a log with the next number, from 1. `page_count` is how many pages the
 // store had then, and `checksums` says what they held, from page 1 on. It's none in the old format.
@@ -28,8 +28,15 @@ pub data LogHeader {
   checksums: Frozen<List<u32>>?,
 } where if checksums is some(listed) { listed.size == page_count }
 
-// `end` is where the last whole commit ends. Anything after it was torn by a crash, or damaged.
+// `end` is where the last whole commit ends. Anything after it was torn by a crash, or damaged, and
+// src/torn_end.stet tells which.
 pub data LogContents { header: LogHeader, commits: List<Commit>, end: Size }
+
+// A frame is a head and a payload, which is the encoded commit.
+pub data FrameHead { payload_size: u64, payload_checksum: u32, checksum: u32 }
+
+// A whole frame, which may no longer be at the place in the log that it was written for.
+pub data Frame { written_at: Size, end: Size }
 
 // What a header lists for a page that was corrupt when its store changed format.
 pub const corrupt_page: u32 = 0
@@ -82,14 +89,25 @@ pub fn frame(header: LogHeader, at: Size, commit: Commit) -> List<u8> {
   }
 
   payload = commit.encode()
-  var out = List<u8>()
-  out.put_le64(u64(payload.size))
-  out.put_le32(crc.crc32c(0, payload))
-  out.put_le32(head_checksum(header, at, out))
+  var out = encode_head(header, at, u64(payload.size), crc.crc32c(0, payload))
   out.extend(payload)
   out
 }
 
+pub fn encode_head(
+  header: LogHeader,
+  at: Size,
+  payload_size: u64,
+  payload_checksum: u32,
+) -> List<u8> {
+  var out = List<u8>()
+  out.put_le64(payload_size)
+  out.put_le32(payload_checksum)
+  out.put_le32(head_checksum(header, at, payload_size, payload_checksum))
+  out
+}
+
+// Reads the header and the whole commits that follow it.
 pub fn parse(log: [u8]) -> LogContents fails Damaged {
   claim if succeeds { result.end <= log.size }
 
@@ -109,121 +127,8 @@ pub fn parse(log: [u8]) -> LogContents fails Damaged {
     end += frame_head_size + payload.size
   }
 
-  // A commit is synced before the next is written, so a crash can only tear the last one. This one
-  // isn't the last if the log goes on past the size in its head, or has another head.
-  if has_frame_head(log, header, end) and log.load_le64(end) < log.size - end - frame_head_size {
-    fail damaged_commit(end)
-  }
-
-  for at in end + 1..log.size {
-    if has_frame_head(log, header, at) { fail damaged_commit(end) }
-  }
-
-  if has_shifted_commit(log, header, end) { fail damaged_commit(end) }
   LogContents { header, commits, end }
 }
-
-// Whether whole commits of this log lie past `end`, because it has lost or gained bytes before
-// them.
-fn has_shifted_commit(log: [u8], header: LogHeader, end: Size) -> Bool {
-  require end <= log.size
-
-  // A value may hold a copy of this log, but its frames were written before that value's commit
-  // ends.
-  var earliest: Int = end
-  if has_frame_head(log, header, end) { earliest += frame_head_size + Int(log.load_le64(end)) }
-
-  // A power cut may leave zeros for a head, and then nothing says where its commit ends.
-  zeros = log[end..].find_where(byte => byte != 0) else log.size - end
-  is_head_blank = zeros >= frame_head_size
-  may_hold_copy = is_head_blank or log[end..].contains(magic) or log[end..].contains(old_magic)
-
-  var at = end
-  while at < log.size {
-    run = run_at(log, header, at) else {
-      at += 1
-      continue
-    }
-
-    if run.last_place >= earliest
-        and is_own_run(
-          is_near: run.shift >= -max_likely_loss or at - run.shift == earliest,
-          is_long: run.end - at > page_size,
-          ends_log: run.end == log.size,
-          follows_torn_start: is_head_blank and zeros < at - end,
-          may_hold_copy: may_hold_copy,
-        ) {
-      return true
-    }
-
-    at = run.end
-  }
-
-  false
-}
-
-// Another log's frame seems to have been written at a random place in 4 GiB, so it seldom seems to
-// have moved back by less than this.
-const max_likely_loss = 1 << 20
-
-// Tells this log's own frames from what a torn commit may have in it, which is a copy of some log
-// in a value, or another log's old blocks. A value is logged a page at a time, and more of its
-// commit always follows, so a copy is never long, and ends the log only if it's torn just there.
-table is_own_run(
-  is_near: Bool,
-  is_long: Bool,
-  ends_log: Bool,
-  follows_torn_start: Bool,
-  may_hold_copy: Bool,
-) -> Bool {
-  _     | true | true | _     | _     => true
-  false | _    | _    | _     | _     => false
-  true  | true | _    | _     | _     => true
-  true  | _    | true | false | _     => true
-  true  | _    | _    | _     | false => true
-  _     | _    | _    | _     | _     => false
-}
-
-// Whole frames that lie one after another, each `shift` bytes past the place that it was written.
-data Run { shift: Int, last_place: Size, end: Size }
-
-fn run_at(log: [u8], header: LogHeader, at: Size) -> Run? {
-  claim if result is some(run) { at < run.end <= log.size }
-
-  var run = try frame_at(log, header, at)
-  while frame_at(log, header, run.end) is some(next) and next.shift == run.shift { run = next }
-  run
-}
-
-// Finds a whole frame, wherever it was written.
-fn frame_at(log: [u8], header: LogHeader, at: Size) -> Run? {
-  claim if result is some(run) { at < run.end <= log.size }
-
-  head = try log.slice(at, at + frame_head_size)
-  payload = try log[at + frame_head_size..].slice(0, try Size.of(head.load_le64(0)))
-
-  // Decoding gives up at once on stray bytes, where a checksum would read all that they claim.
-  if logger.decode_commit(payload) is none or crc.crc32c(0, payload) != head.load_le32(8) {
-    return none
-  }
-
-  checksum_change = head.load_le32(12) ^ head_checksum(header, at, head[..12])
-  place = try Size.of(at ^ Int(place_change(checksum_change)))
-  Run { shift: at - place, last_place: place, end: at + frame_head_size + payload.size }
-}
-
-// Returns the bits of a place that make this change to its `head_checksum`. A CRC is linear, so
-// this runs it backward over the place's 8 bytes and the head's 12.
-fn place_change(checksum_change: u32) -> u32 {
-  var bits = checksum_change
-  for _ in 0..8 * 20 {
-    bits = if bits >> 31 == 1 { ((bits ^ crc32c_polynomial) <<% 1) | 1 } else { bits <<% 1 }
-  }
-
-  bits
-}
-
-const crc32c_polynomial: u32 = 0x82f6_3b78
 
 // Where these commits end, or none unless the log's first frames hold exactly them.
 spec fn end_of(log: [u8], header: LogHeader, commits: [Commit]) -> Int? {
@@ -234,7 +139,7 @@ spec fn end_of(log: [u8], header: LogHeader, commits: [Commit]) -> Int? {
   if logger.decode_commit(payload) == last { at + frame_head_size + payload.size } else { none }
 }
 
-fn damaged_commit(at: Size) -> Damaged {
+pub fn damaged_commit(at: Size) -> Damaged {
   Damaged { reason: "the commit at byte {at} of the log is corrupt" }
 }
 
@@ -257,27 +162,83 @@ fn parse_header(log: [u8]) -> LogHeader? {
   LogHeader { store_id: log.load_le64(8), number: log.load_le64(16), page_count, checksums }
 }
 
-// The place is part of the checksum, so that neither a frame left over from another log nor one
-// inside a stored value passes for a frame of this log.
-fn head_checksum(header: LogHeader, at: Size, head: [u8]) -> u32 {
-  var place = [u8(0); 24]
-  place.store_le64(0, header.store_id)
-  place.store_le64(8, header.number)
-  place.store_le64(16, u64(at))
-  crc.crc32c(crc.crc32c(0, place), head)
-}
+// Whether the first bytes of some log, in either format, are anywhere among these.
+pub fn contains_magic(bytes: [u8]) -> Bool { bytes.contains(magic) or bytes.contains(old_magic) }
 
-// Checking the size first keeps a search through torn bytes from meeting a checksum by chance.
-fn has_frame_head(log: [u8], header: LogHeader, at: Size) -> Bool {
-  head = log.slice(at, at + frame_head_size) else return false
-  0 < head.load_le64(0) < 1 << 48 and head.load_le32(12) == head_checksum(header, at, head[..12])
-}
-
+// Returns the payload of a whole frame that was written at `at`.
 fn payload_at(log: [u8], header: LogHeader, at: Size) -> [u8]? {
   claim if result is some(payload) { at + frame_head_size + payload.size <= log.size }
 
-  if not has_frame_head(log, header, at) { return none }
-  rest = log[at + frame_head_size..]
-  payload = try rest.slice(0, try Size.of(log.load_le64(at)))
-  if crc.crc32c(0, payload) == log.load_le32(at + 8) { payload } else { none }
+  head = try head_at(log, header, at)
+  payload = try unchecked_payload(log, at, head)
+  if crc.crc32c(0, payload) == head.payload_checksum { payload } else { none }
 }
+
+// Returns a head that was written at `at`, whatever has become of its payload.
+pub fn head_at(log: [u8], header: LogHeader, at: Size) -> FrameHead? {
+  claim if result is some(head) { head.payload_size < 1 << 48 }
+
+  head = try unchecked_head(log, at)
+
+  // Checking the size first keeps a search through torn bytes from meeting a checksum by chance.
+  if not (0 < head.payload_size < 1 << 48) { return none }
+  expected = head_checksum(header, at, head.payload_size, head.payload_checksum)
+  if head.checksum == expected { head } else { none }
+}
+
+// Returns the whole frame that starts at `at`, wherever it was written. Another log's frame passes
+// too, as if it had been written at a random place in 4 GiB.
+pub fn frame_at(log: [u8], header: LogHeader, at: Size) -> Frame? {
+  claim if result is some(found) { at < found.end <= log.size }
+
+  head = try unchecked_head(log, at)
+  payload = try unchecked_payload(log, at, head)
+
+  // Decoding gives up at once on stray bytes, where a checksum would read all that they claim.
+  if logger.decode_commit(payload) is none or crc.crc32c(0, payload) != head.payload_checksum {
+    return none
+  }
+
+  expected = head_checksum(header, at, head.payload_size, head.payload_checksum)
+  written_at = try Size.of(at ^ Int(place_change(head.checksum ^ expected)))
+  Frame { written_at, end: at + frame_head_size + payload.size }
+}
+
+fn unchecked_head(log: [u8], at: Size) -> FrameHead? {
+  head = try log.slice(at, at + frame_head_size)
+  FrameHead {
+    payload_size: head.load_le64(0),
+    payload_checksum: head.load_le32(8),
+    checksum: head.load_le32(12),
+  }
+}
+
+fn unchecked_payload(log: [u8], at: Size, head: FrameHead) -> [u8]? {
+  start = at + frame_head_size
+  log.slice(start, start + try Size.of(head.payload_size))
+}
+
+// The place is part of the checksum, so that neither a frame left over from another log nor one
+// inside a stored value passes for a frame of this log.
+fn head_checksum(header: LogHeader, at: Size, payload_size: u64, payload_checksum: u32) -> u32 {
+  var covered = [u8(0); 36]
+  covered.store_le64(0, header.store_id)
+  covered.store_le64(8, header.number)
+  covered.store_le64(16, u64(at))
+  covered.store_le64(24, payload_size)
+  covered.store_le32(32, payload_checksum)
+  crc.crc32c(0, covered)
+}
+
+// Returns the bits of a place that make this change to its `head_checksum`. A CRC is linear, so
+// this runs it backward over the place's 8 bytes and the head's 12.
+fn place_change(checksum_change: u32) -> u32 {
+  var bits = checksum_change
+  for _ in 0..8 * 20 {
+    bits = if bits >> 31 == 1 { ((bits ^ crc32c_polynomial) <<% 1) | 1 } else { bits <<% 1 }
+  }
+
+  bits
+}
+
+const crc32c_polynomial: u32 = 0x82f6_3b78

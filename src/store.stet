@@ -8,6 +8,7 @@ import ./operations { OperationKind }
 import ./page { Damaged }
 import ./page_file { PageFile }
 import ./pager { Pager }
+import ./torn_end
 
 // Each run replays the whole log, so this limits the time that opening takes.
 pub const default_log_limit = 8 << 20
@@ -53,8 +54,10 @@ pub fn snapshot(path: Path) -> Snapshot {
 // killed once it has cut the log's end off.
 fn recover(folder: LockedFolder, saved: [u8], is_writer: Bool) -> (LogContents, Pager) {
   claim if succeeds { Stderr.write.calls.size == Int(result.0.end != saved.size) }
+  claim if succeeds { torn_end.check returned _ }
 
   log = log_format.parse(saved)
+  torn_end.check(saved, log)
   pager = Pager.recover(PageFile.open(folder), log)
   if log.end < saved.size {
     printed = Stderr.write(
