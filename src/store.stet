@@ -1,5 +1,12 @@
-// A store's folder, which holds the files `log` and `pages`. This module puts writes and syncs in
-// the order that survives a crash.
+// A store's folder. This module puts writes and syncs in the order that survives a crash.
+//
+//   log                the commits since the last checkpoint (src/log_format.stet)
+//   pages              the pages as of that checkpoint, if there has been one (src/page_file.stet)
+//   log.unsynced       an empty mark, which says that the log may not all be on the disk
+//   pages.unfinished~  the page file, while the first checkpoint is creating it
+//
+// The rule of `log.unsynced` comes first, and then reading a store, opening one to write, and
+// writing.
 
 import io
 import ./locked_folder { LockedFolder }
@@ -12,6 +19,9 @@ import ./torn_end
 
 // Each run replays the whole log, so this limits the time that opening takes.
 pub const default_log_limit = 8 << 20
+
+// In a Folder's calls, the empty name is the folder's own.
+const folder_itself = ""
 
 pub data NoStore {}
 pub data StoreExists {}
@@ -31,6 +41,47 @@ pub type Store {
   has_failed: Bool = false,
 }
 
+// A power cut mustn't take back a commit that a command has read. But its writer may have stopped
+// before its sync had succeeded, and no sync saves what a failed one has lost. Only a new copy of
+// the log does. So this file is there from before a commit is written until its sync has succeeded,
+// and whoever comes next saves the log afresh: a writer always, and a reader if it finds the mark.
+//
+// The mark needn't outlast a power cut, since all that can be read after one is on the disk.
+const unsynced_mark = "log.unsynced"
+
+fn append_durably(folder: LockedFolder, edit log: io.Appender, frame: [u8]) {
+  _ = folder.opened.open_to_write(unsynced_mark, durable: false)
+  log.add(frame)
+  log.sync()
+  remove_unsynced_mark(folder)
+}
+
+// An earlier writer's mark has to go, since it may be a file that this user can't open.
+fn make_durable_to_write(folder: LockedFolder, contents: [u8]) -> io.Appender {
+  log = start_log(folder, contents)
+  remove_unsynced_mark(folder)
+  log
+}
+
+// Readers that do this at the same time all save the same bytes.
+fn make_durable_to_read(folder: LockedFolder, saved: [u8]) {
+  // Reading has to go on even where no copy can be made.
+  if folder.opened.exists(unsynced_mark) {
+    {
+      folder.opened.save(folder.log, saved)
+      return remove_unsynced_mark(folder)
+    } catch io.Error { reason: :read_only | :denied | :full, .. } {}
+  }
+
+  // Earlier builds left no mark.
+  sync_if_writable(folder, folder.log)
+}
+
+// A mark that's left behind only costs a reader a needless copy of the log.
+fn remove_unsynced_mark(folder: LockedFolder) {
+  folder.opened.remove(unsynced_mark, durable: false) catch io.Error(_) {}
+}
+
 pub fn snapshot(path: Path) -> Snapshot {
   // A log that recovery refuses is left as it was, since someone may yet rescue what's in it.
   claim before io.Folder.save { Pager.recover returned _ }
@@ -43,11 +94,26 @@ pub fn snapshot(path: Path) -> Snapshot {
   folder = lock_folder(path, shared: true)
   saved = read_log(folder) else fail NoStore {}
   (log, pager) = recover(folder, saved, is_writer: false)
-  make_log_durable(folder, saved)
+  make_durable_to_read(folder, saved)
 
   // The writer that created an empty store may have stopped before it had synced the log's name.
-  if pager.page_count == 0 { sync_if_writable(folder, "") }
+  if pager.page_count == 0 { sync_if_writable(folder, folder_itself) }
   Snapshot { folder, log, pager }
+}
+
+fn lock_folder(path: Path, shared: Bool) -> LockedFolder {
+  locked_folder.lock(path, shared) catch io.Error { reason: :missing, .. } { fail NoStore {} }
+}
+
+// Returns none if the folder holds no store. The log is a store's first file, so pages can't be
+// there without it.
+fn read_log(folder: LockedFolder) -> List<u8>? {
+  folder.opened.read(folder.log) catch io.Error { reason: :missing, .. } {
+    // This isn't `folder.pages`, which is where a link leads. The link is a sign of a store too,
+    // even if nothing is at its other end.
+    if folder.opened.exists("pages") { fail Damaged { reason: "the log is missing" } }
+    none
+  }
 }
 
 // The warning is printed here, and not when the command is done, since a writer may fail or be
@@ -71,59 +137,22 @@ fn recover(folder: LockedFolder, saved: [u8], is_writer: Bool) -> (LogContents, 
   (log, pager)
 }
 
-// A writer may have stopped before its sync had succeeded, and a power cut mustn't take back what a
-// reader has seen. Readers that do this at the same time all save the same bytes.
-fn make_log_durable(folder: LockedFolder, saved: [u8]) {
-  // No sync saves what an earlier one has lost, but a new copy does. Reading has to go on even
-  // where none can be made.
-  if folder.opened.exists(unsynced_mark) {
-    {
-      folder.opened.save(folder.log, saved)
-      return remove_unsynced_mark(folder)
-    } catch io.Error { reason: :read_only | :denied | :full, .. } {}
-  }
-
-  // Earlier builds left no mark.
-  sync_if_writable(folder, folder.log)
-}
-
-// A disk that can't be written has nothing to sync.
-fn sync_if_writable(folder: LockedFolder, name: Str) {
-  folder.opened.sync(name) catch io.Error { reason: :read_only | :unsupported, .. } {}
-}
-
-// This empty file is there from before a commit is written until its sync has succeeded. It needn't
-// outlast a power cut, since all that can be read after one is on the disk.
-const unsynced_mark = "log.unsynced"
-
-// A mark that's left behind only costs a reader a needless copy of the log.
-fn remove_unsynced_mark(folder: LockedFolder) {
-  folder.opened.remove(unsynced_mark, durable: false) catch io.Error(_) {}
-}
-
 // The store takes a checkpoint whenever its log reaches `log_limit`.
 pub fn open(path: Path, log_limit: Size = default_log_limit) -> Store {
-  folder = lock_folder(path, shared: false)
-  saved = read_log(folder) else fail NoStore {}
-  resume(folder, saved, log_limit, is_new: false)
+  open_to_write(path, :existing, log_limit)
 }
 
 pub fn create(path: Path, log_limit: Size = default_log_limit) -> Store {
-  io.make_folders(path)
-  folder = lock_folder(path, shared: false)
-  if read_log(folder) is not none { fail StoreExists {} }
-  resume(folder, first_header().encode(), log_limit, is_new: true)
+  open_to_write(path, :new, log_limit)
 }
 
 pub fn open_or_create(path: Path, log_limit: Size = default_log_limit) -> Store {
-  io.make_folders(path)
-  folder = lock_folder(path, shared: false)
-  saved = read_log(folder)
-  is_new = saved is none
-  resume(folder, saved else first_header().encode(), log_limit, is_new)
+  open_to_write(path, :either, log_limit)
 }
 
-fn resume(take folder: LockedFolder, saved: [u8], log_limit: Size, is_new: Bool) -> Store {
+type Wanted = existing | new | either
+
+fn open_to_write(path: Path, wanted: Wanted, log_limit: Size) -> Store {
   claim before io.Folder.save { Pager.recover returned _ }
   claim before io.Folder.save {
     after log_format.parse(found) returned log {
@@ -131,15 +160,28 @@ fn resume(take folder: LockedFolder, saved: [u8], log_limit: Size, is_new: Bool)
     }
   }
 
+  if wanted is not :existing { io.make_folders(path) }
+  folder = lock_folder(path, shared: false)
+  existing = read_log(folder)
+  is_new = existing is none
+  if is_new and wanted is :existing { fail NoStore {} }
+  if not is_new and wanted is :new { fail StoreExists {} }
+
+  saved = existing else first_header().encode()
   (contents, pager) = recover(folder, saved, is_writer: true)
 
-  // Saving the log afresh drops a torn end. It also makes every commit that was just read durable,
-  // which no sync does for one whose writer was killed after its own sync had failed.
-  log = start_log(folder, saved[..contents.end])
-
-  // An earlier writer's mark has now done its job, and may be a file that this user can't open.
-  remove_unsynced_mark(folder)
+  // This also drops a torn end.
+  log = make_durable_to_write(folder, saved[..contents.end])
   Store { folder, log, log_limit, pager, is_new }
+}
+
+fn first_header() -> LogHeader {
+  LogHeader {
+    store_id: Random.bytes(8).load_le64(0),
+    number: 1,
+    page_count: 0,
+    checksums: Frozen.of(List<u32>()),
+  }
 }
 
 pub fn Store.plant_faults(edit self, kinds: [OperationKind]) { @pager.faulty = copy kinds }
@@ -187,10 +229,7 @@ pub fn Store.commit<E>(edit self, work: fn(edit Pager) fails E) {
   work(edit @pager)
   commit = @pager.take_commit()
   if not commit.records.is_empty() {
-    _ = @folder.opened.open_to_write(unsynced_mark, durable: false)
-    @log.add(log_format.frame(@pager.header, @log.size, commit))
-    @log.sync()
-    remove_unsynced_mark(@folder)
+    append_durably(@folder, edit @log, log_format.frame(@pager.header, @log.size, commit))
   }
 
   @has_failed = false
@@ -207,7 +246,6 @@ pub fn Store.checkpoint(edit self) {
     }
   }
 
-  claim before io.Folder.save(durable: durable) { durable }
   claim never uses files except [
     PageFile.read,
     PageFile.write_checkpoint,
@@ -229,29 +267,12 @@ pub fn Store.checkpoint(edit self) {
   @has_failed = false
 }
 
-fn lock_folder(path: Path, shared: Bool) -> LockedFolder {
-  locked_folder.lock(path, shared) catch io.Error { reason: :missing, .. } { fail NoStore {} }
-}
-
-fn first_header() -> LogHeader {
-  LogHeader {
-    store_id: Random.bytes(8).load_le64(0),
-    number: 1,
-    page_count: 0,
-    checksums: Frozen.of(List<u32>()),
-  }
-}
-
-// Returns none if the folder holds no store. The log is a store's first file, so pages can't be
-// there without it.
-fn read_log(folder: LockedFolder) -> List<u8>? {
-  folder.opened.read(folder.log) catch io.Error { reason: :missing, .. } {
-    if folder.opened.exists("pages") { fail Damaged { reason: "the log is missing" } }
-    none
-  }
-}
-
 fn start_log(folder: LockedFolder, contents: [u8]) -> io.Appender {
   folder.opened.save(folder.log, contents)
   folder.opened.open_appender(folder.log)
+}
+
+// A disk that can't be written has nothing to sync.
+fn sync_if_writable(folder: LockedFolder, name: Str) {
+  folder.opened.sync(name) catch io.Error { reason: :read_only | :unsupported, .. } {}
 }
