@@ -4,31 +4,16 @@ import server/scenarios {
   start_command, write_file,
 }
 import ./line_format
-import ./log_format
-import ./main
 import ./pager { Recorder }
 import ./samples { OffByOne }
+import ./tool {
+  committed_through, dropped_from, empty_old_log, exists, file_bytes, flip_bit, long_value, parsed,
+  row, succeed, with_tool,
+}
 import ./traffic { Traffic }
 import ./operations { OperationKind }
 
-fn with_tool(scene: fn()) { scenarios.run(main.main, autostart: false, scene) }
-
-fn succeed(arguments: Str, input: [u8] = []) -> Text {
-  outcome = run_command(arguments, input)
-  expect outcome.exit_code == 0 and outcome.stderr == ""
-  outcome.stdout
-}
-
-fn committed_through(lines: [Int]) -> Text {
-  lines.map(line => "committed through line {line}\n").join("")
-}
-
-fn saved_log() -> List<u8> { read_file_bytes("db/log") else panic("there's no log") }
-
-fn checkpoints_taken() -> Int {
-  log = log_format.parse(saved_log()) catch _ { panic("the log is damaged") }
-  Int(log.header.number) - 1
-}
+fn checkpoints_taken() -> Int { Int(parsed(file_bytes("db/log")).header.number) - 1 }
 
 const sample = """
   pear\tgreen
@@ -73,19 +58,15 @@ test "input with a bad line anywhere changes and creates nothing" with scenarios
 
   with_tool(() => {
     _ = succeed("put db apple red")
-    torn = saved_log() + "torn".bytes
+    torn = file_bytes("db/log") + "torn".bytes
     write_file("db/log", torn)
     for folder in ["db", "new"] {
       expect run_command("apply {folder}", input)
         == CommandResult { exit_code: 2, stderr: "selflog: {complaint}\n" }
     }
 
-    expect saved_log() == torn and not exists("db/pages") and not exists("new")
+    expect file_bytes("db/log") == torn and not exists("db/pages") and not exists("new")
   })
-}
-
-fn exists(path: Path) -> Bool {
-  main_host().run_function(() => io.exists(path) catch _ { panic("the disk failed") })
 }
 
 test "a byte order mark is part of the first key" with scenarios {
@@ -98,8 +79,8 @@ test "a byte order mark is part of the first key" with scenarios {
 test "a long end that's no commit is dropped from an earlier build's log" with scenarios {
   with_tool(() => {
     remains = "what a crash left, which is no commit. ".repeat(15)
-    write_file("db/log", concat(["selflog1store345", [1], [u8(0); 11], "eSFX", remains]))
-    stderr = "selflog: warning: dropped the log's end from byte 32, so a commit may be lost\n"
+    write_file("db/log", concat([empty_old_log, remains]))
+    stderr = dropped_from(32)
     expect run_command("check db")
       == CommandResult { stdout: "sound: 0 keys, 0 levels, 0 pages (0 free)\n", stderr }
     expect run_command("apply db", "\\x23tag\t1\ncheckpoint\npear\tgreen\n")
@@ -299,11 +280,6 @@ test "a report counts this run alone, but checks the whole store" with scenarios
   })
 }
 
-// The words of the first line that starts with this, with one space between them.
-fn row(printed: Str, title: Str) -> Text {
-  (printed.lines().first_where(line => line.starts_with(title)) else "").words().list().join(" ")
-}
-
 test "a report counts the header of each log that the run started, and no other" with scenarios {
   with_tool(() => {
     printed = succeed("apply db --report")
@@ -315,7 +291,7 @@ test "a report counts the header of each log that the run started, and no other"
 
     // From here on, a header lists two pages.
     _ = succeed("put db a 1")
-    write_file("db/log", saved_log() + "torn".bytes)
+    write_file("db/log", file_bytes("db/log") + "torn".bytes)
     outcome = run_command("apply db --report", "delete b\ncheckpoint\ncheckpoint\n")
     expect outcome.exit_code == 0 and outcome.stderr.count("dropped the log's end") == 1
     expect row(outcome.stdout, "1")
@@ -358,9 +334,7 @@ test "a workload's own changes give its report" with scenarios {
 test "only a report reads pages that the changes don't need" with scenarios {
   with_tool(() => {
     _ = succeed("apply db", "a\t1\ncheckpoint\n")
-    var pages = read_file_bytes("db/pages") else panic("there are no pages")
-    pages[5000] ^= 1
-    write_file("db/pages", pages)
+    flip_bit("db/pages", 5000)
 
     expect succeed("apply db", "b\t2\n") == committed_through([1])
     expect run_command("apply db --report", "c\t3\n") == CommandResult {
@@ -386,8 +360,6 @@ test "whatever fails, the store has every commit that was printed, and at most o
     expect run_command("check db").exit_code == if exists("db/log") { 0 } else { 2 }
   })
 }
-
-const long_value = "v".repeat(5000)
 
 test "a commit that can't be printed is the last" with scenarios {
   with_tool(() => {

@@ -5,36 +5,14 @@ import server/scenarios {
   read_file_bytes, run_command, write_file,
 }
 import sim
-import ./log_format { LogContents, LogHeader }
+import ./log_format { LogHeader }
 import ./logger { Logger, Version }
 import ./page { blank_page, page_size }
 import ./pager { Recorder }
 import ./samples { OffByOne }
-
-fn with_tool(scene: fn()) { scenarios.run(main, autostart: false, scene) }
-
-fn succeed(arguments: Str) -> Text {
-  outcome = run_command(arguments)
-  expect outcome.exit_code == 0 and outcome.stderr == ""
-  outcome.stdout
-}
-
-// A store with one key in its page file, and another that's only in its log.
-fn with_store(scene: fn()) {
-  with_tool(() => {
-    for command in ["put db a 1", "checkpoint db", "put db b 2"] { _ = succeed(command) }
-    scene()
-  })
-}
-
-fn file_bytes(path: Str) -> List<u8> { read_file_bytes(path) else panic("there's no such file") }
-
-fn parsed(log: [u8]) -> LogContents {
-  log_format.parse(log) catch _ { panic("the log is damaged") }
-}
-
-fn failure(exit_code: Int, message: Str) -> CommandResult {
-  CommandResult { exit_code, stderr: "selflog: {message}\n" }
+import ./tool {
+  by_hand, dropped_from, empty_old_log, failure, file_bytes, files_in, flip_bit, long_value, parsed,
+  row, succeed, with_store, with_tool, wrong_page,
 }
 
 test "keys are put, replaced, read and listed" with scenarios {
@@ -178,16 +156,6 @@ fn copy_block(from: Str, to: Str, number: Size) -> Bool {
   pages != original
 }
 
-fn flip_bit(path: Str, at: Size) {
-  var contents = file_bytes(path)
-  contents[at] ^= 1
-  write_file(path, contents)
-}
-
-fn wrong_page(number: Size) -> CommandResult {
-  failure(3, "the store is damaged: page {number} isn't the one that this store last wrote")
-}
-
 type Mixup = older_block | foreign_block | foreign_file | diverged_file
 
 test "an intact page that doesn't belong is refused" with scenarios {
@@ -261,10 +229,6 @@ test "an earlier copy of the log is refused once a checkpoint has used more of i
   })
 }
 
-fn dropped_from(byte: Size) -> Text {
-  "selflog: warning: dropped the log's end from byte {byte}, so a commit may be lost\n"
-}
-
 test "a commit that has lost its last byte is dropped with a warning" with scenarios {
   with_tool(() => {
     _ = succeed("put a k old")
@@ -283,7 +247,7 @@ test "a commit that has lost its last byte is dropped with a warning" with scena
 
 test "an earlier build's log gives the warning too, even if it has no whole commit" with scenarios {
   with_tool(() => {
-    write_file("t/log", concat(["selflog1store345", [1], [u8(0); 11], "eSFXtorn"]))
+    write_file("t/log", concat([empty_old_log, "torn"]))
     stderr = dropped_from(32)
     expect run_command("scan t") == CommandResult { stderr }
     expect run_command("get t k")
@@ -487,8 +451,8 @@ test "an old store's next checkpoint protects every page, written or not" with s
 test "apply counts none of an old store's log, and the header that converts it" with scenarios {
   with_old_store(() => {
     outcome = run_command("apply db --report", "checkpoint\n")
-    row = outcome.stdout.lines().first_where(line => line.starts_with("whole log")) else ""
-    expect outcome.exit_code == 0 and row.words().last() == "{file_bytes("db/log").size}"
+    expect outcome.exit_code == 0
+    expect row(outcome.stdout, "whole log").words().last() == "{file_bytes("db/log").size}"
     expect file_bytes("db/log").starts_with("selflog2") and succeed("get db a") == "1\n"
   })
 }
@@ -521,8 +485,6 @@ table StoreCommand | arguments: Str {
   scan             | "scan db"
 }
 
-const long_value = "v".repeat(5000)
-
 test "two commands at once act as if one ran after the other" (
   first: StoreCommand,
   second: StoreCommand,
@@ -541,16 +503,6 @@ test "a reader that saves the log afresh loses nothing of a command beside it" w
 test "two commands that each create the store act as if one ran after the other" with scenarios {
   second = each("put db b 2", "workload db --operations 5")
   with_tool(() => check_concurrent("put db a 1", second, reads: ["scan db"]))
-}
-
-// Does what someone might do by hand, on the machine that the commands run on.
-fn by_hand<T: Owned>(work: fn() -> T fails io.Error) -> T {
-  main_host().run_function(() => work() catch e { panic("the disk failed: {e}") })
-}
-
-fn files_in(folder: Str) -> List<(Text, List<u8>)> {
-  names = by_hand(() => io.list_names("./{folder}"))
-  names.map(name => (name, file_bytes("{folder}/{name}")))
 }
 
 test "whenever another store takes its place, a command acts on just one of them" with scenarios {
@@ -758,8 +710,7 @@ test "a workload that finds a wrong record says where, and exits with 4"
     expect outcome.exit_code == 4
     expect outcome.stderr
       == "selflog: a description with no planted fault didn't replay correctly\n"
-    row = outcome.stdout.lines().first_where(line => line.starts_with("remove")) else ""
-    expect row.words().list().join(" ") == "remove 324 324 page 2, generation 10, byte 16 -"
+    expect row(outcome.stdout, "remove") == "remove 324 324 page 2, generation 10, byte 16 -"
     expect succeed("check db") == "sound: 101 keys, 2 levels, 15 pages (6 free)\n"
   })
 }

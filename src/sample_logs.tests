@@ -1,8 +1,9 @@
-// Logs for the tests of log_format and torn_end.
+// Builds and reads logs, for the tests of several modules.
 import random
-import ./log_format { LogHeader }
+import ./log_format { LogContents, LogHeader }
 import ./logger { Commit, Logger, Version }
 import ./page { blank_page, page_size }
+import ./torn_end
 
 // A header in each of the two formats.
 pub fn sample_header() -> LogHeader {
@@ -42,4 +43,11 @@ pub fn log_with_sizes(header: LogHeader, sizes: [Int]) -> (List<u8>, List<Size>)
   }
 
   (log, ends)
+}
+
+// Reads a log as recovery does.
+pub fn read_log(log: [u8]) -> LogContents {
+  contents = log_format.parse(log)
+  torn_end.check(log, contents)
+  contents
 }

@@ -1,12 +1,5 @@
 import random
-import ./sample_logs { commit_holding, commits_with_sizes, log_with_sizes, sample_header }
-
-// Reads a log as recovery does.
-fn read_log(log: [u8]) -> LogContents {
-  contents = log_format.parse(log)
-  check(log, contents)
-  contents
-}
+import ./sample_logs { commit_holding, commits_with_sizes, log_with_sizes, read_log, sample_header }
 
 test "a log that's cut anywhere keeps exactly its whole commits" {
   header = sample_header()
