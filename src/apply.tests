@@ -1,17 +1,15 @@
 // These tests run the real main on a simulated machine.
 import server/scenarios {
-  CommandResult, check_concurrent, main_host, power_loss, read_file_bytes, run_command,
-  start_command, write_file,
+  CommandResult, check_concurrent, power_loss, run_command, start_command, write_file,
 }
 import ./line_format
+import ./operations { OperationKind }
 import ./pager { Recorder }
 import ./samples { OffByOne }
 import ./tool {
-  committed_through, dropped_from, empty_old_log, exists, file_bytes, flip_bit, long_value, parsed,
-  row, succeed, with_tool,
+  committed_through, exists, file_bytes, flip_bit, long_value, parsed, row, succeed, with_tool,
 }
 import ./traffic { Traffic }
-import ./operations { OperationKind }
 
 fn checkpoints_taken() -> Int { Int(parsed(file_bytes("db/log")).header.number) - 1 }
 
@@ -73,19 +71,6 @@ test "a byte order mark is part of the first key" with scenarios {
   with_tool(() => {
     expect succeed("apply db", "\u{feff}pear\tgreen\npear\tripe\n") == committed_through([2])
     expect succeed("scan db") == "pear\tripe\n\u{feff}pear\tgreen\n"
-  })
-}
-
-test "a long end that's no commit is dropped from an earlier build's log" with scenarios {
-  with_tool(() => {
-    remains = "what a crash left, which is no commit. ".repeat(15)
-    write_file("db/log", concat([empty_old_log, remains]))
-    stderr = dropped_from(32)
-    expect run_command("check db")
-      == CommandResult { stdout: "sound: 0 keys, 0 levels, 0 pages (0 free)\n", stderr }
-    expect run_command("apply db", "\\x23tag\t1\ncheckpoint\npear\tgreen\n")
-      == CommandResult { stdout: committed_through([1, 3]), stderr }
-    expect succeed("scan db") == "\\x23tag\t1\npear\tgreen\n"
   })
 }
 

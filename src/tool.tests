@@ -18,6 +18,15 @@ pub fn with_store(scene: fn()) {
 // This is too long for a page.
 pub const long_value = "v".repeat(5000)
 
+// Every command that writes, and one that reads.
+pub table StoreCommand | arguments: Str {
+  put                  | "put db a 3"
+  put_long             | "put db b {long_value}"
+  delete               | "delete db a"
+  checkpoint           | "checkpoint db"
+  scan                 | "scan db"
+}
+
 pub fn succeed(arguments: Str, input: [u8] = []) -> Text {
   outcome = run_command(arguments, input)
   expect outcome.exit_code == 0 and outcome.stderr == ""
@@ -70,6 +79,28 @@ pub fn flip_bit(path: Str, at: Size) {
   var contents = file_bytes(path)
   contents[at] ^= 1
   write_file(path, contents)
+}
+
+pub fn copy_store(from: Str, to: Str) {
+  for name in ["log", "pages"] { write_file("{to}/{name}", file_bytes("{from}/{name}")) }
+}
+
+// Returns whether that changed anything.
+pub fn copy_block(from: Str, to: Str, number: Size) -> Bool {
+  at = number * 4096
+  original = file_bytes("{to}/pages")
+  pages = concat([original[..at], file_bytes("{from}/pages")[at..at + 4096], original[at + 4096..]])
+  write_file("{to}/pages", pages)
+  pages != original
+}
+
+// Writes six pages afresh: the free list, a branch, two leaves, an overflow page and a free page.
+pub fn write_each_kind_of_page(folder: Str, letter: Str) {
+  for key in ["a", "b", "c", "d", "e"] { _ = run_command("delete {folder} {key}") }
+  for key in ["a", "b", "c", "d", "e"] { _ = succeed("put {folder} {key} {letter.repeat(900)}") }
+  for key in ["f", "g"] { _ = succeed("put {folder} {key} {letter.repeat(2000)}") }
+  for command in ["delete {folder} g", "checkpoint {folder}"] { _ = succeed(command) }
+  expect succeed("check {folder}") == "sound: 6 keys, 2 levels, 6 pages (1 free)\n"
 }
 
 // An empty log in the old format. It has the store id "store345", log number 1, no pages, and then
