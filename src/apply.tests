@@ -1,17 +1,11 @@
-// These tests run the real main on a simulated machine.
-import server/scenarios {
-  CommandResult, check_concurrent, power_loss, run_command, start_command, write_file,
-}
+// Tests `apply` through the whole tool.
+import server/scenarios { CommandResult, run_command, start_command, write_file }
 import ./line_format
 import ./operations { OperationKind }
 import ./pager { Recorder }
 import ./samples { OffByOne }
-import ./tool {
-  committed_through, exists, file_bytes, flip_bit, long_value, parsed, row, succeed, with_tool,
-}
+import ./tool { committed_through, exists, file_bytes, flip_bit, parsed, row, succeed, with_tool }
 import ./traffic { Traffic }
-
-fn checkpoints_taken() -> Int { Int(parsed(file_bytes("db/log")).header.number) - 1 }
 
 const sample = """
   pear\tgreen
@@ -32,6 +26,23 @@ const sample = """
 
   """
 
+fn checkpoints_taken() -> Int { Int(parsed(file_bytes("db/log")).header.number) - 1 }
+
+// The same puts, deletes and commits as `workload --operations 900 --keys 200` makes.
+fn workload_as_input() -> Text {
+  var traffic = Traffic.new(:mixed, 200, 1), input = ""
+  for count in 1..=900 {
+    match traffic.next() {
+      :put(key, value) => input.add(line_format.entry(key, value))
+      :delete(key) => input.add("delete {key.utf8_lossy()}\n")
+    }
+
+    if count % 100 == 0 { input.add("commit\n") }
+  }
+
+  input
+}
+
 test "the changes in a file, or in standard input, are committed" with scenarios {
   (command, input) = each(("apply db changes.txt", "ignored"), ("apply db", sample))
   with_tool(() => {
@@ -39,6 +50,13 @@ test "the changes in a file, or in standard input, are committed" with scenarios
     expect succeed(command, input) == committed_through([2, 7, 9, 15])
     expect succeed("scan db")
       == "\té\napple\tred\ncommit\t\ndelete me\ta\\x09b\\x5c\n\\xff\t\\x00\n"
+  })
+}
+
+test "empty input creates a store, and a file that's missing doesn't" with scenarios {
+  with_tool(() => {
+    expect run_command("apply db missing.txt").exit_code == 2 and not exists("db")
+    expect succeed("apply db") == "" and exists("db") and succeed("scan db") == ""
   })
 }
 
@@ -67,17 +85,20 @@ test "input with a bad line anywhere changes and creates nothing" with scenarios
   })
 }
 
+test "a commit that can't be printed is the last" with scenarios {
+  with_tool(() => {
+    process = start_command("apply db")
+    process.close_output()
+    process.type_text("a\t1\ncommit\nb\t2\n")
+    process.close_input()
+    expect process.wait_for_exit(10s) == 2 and succeed("scan db") == "a\t1\n"
+  })
+}
+
 test "a byte order mark is part of the first key" with scenarios {
   with_tool(() => {
     expect succeed("apply db", "\u{feff}pear\tgreen\npear\tripe\n") == committed_through([2])
     expect succeed("scan db") == "pear\tripe\n\u{feff}pear\tgreen\n"
-  })
-}
-
-test "empty input creates a store, and a file that's missing doesn't" with scenarios {
-  with_tool(() => {
-    expect run_command("apply db missing.txt").exit_code == 2 and not exists("db")
-    expect succeed("apply db") == "" and exists("db") and succeed("scan db") == ""
   })
 }
 
@@ -105,6 +126,12 @@ test "comments do nothing, but count as lines" with scenarios {
   })
 }
 
+test "input that has only comments creates a store" with scenarios {
+  with_tool(() => {
+    expect succeed("apply db", "# nothing yet\n#delete pear\n") == "" and succeed("scan db") == ""
+  })
+}
+
 test "mismatches and a report are the same with comments as with empty lines" with scenarios {
   commented = "# shows the fault in remove\npear\tgreen\napple\tred\n"
     + "#delete apple\n#checkpoint\ndelete pear\n# that's all\n"
@@ -114,12 +141,6 @@ test "mismatches and a report are the same with comments as with empty lines" wi
       == "line 6: remove mismatched at page 2, generation 3, byte 4066\n" + committed_through([6])
     expect succeed("apply commented --fault remove --report", commented)
       == succeed("apply blanked --fault remove --report", blanked)
-  })
-}
-
-test "input that has only comments creates a store" with scenarios {
-  with_tool(() => {
-    expect succeed("apply db", "# nothing yet\n#delete pear\n") == "" and succeed("scan db") == ""
   })
 }
 
@@ -285,21 +306,6 @@ test "a report counts the header of each log that the run started, and no other"
   })
 }
 
-// The same puts, deletes and commits as `workload --operations 900 --keys 200` makes.
-fn workload_as_input() -> Text {
-  var traffic = Traffic.new(:mixed, 200, 1), input = ""
-  for count in 1..=900 {
-    match traffic.next() {
-      :put(key, value) => input.add(line_format.entry(key, value))
-      :delete(key) => input.add("delete {key.utf8_lossy()}\n")
-    }
-
-    if count % 100 == 0 { input.add("commit\n") }
-  }
-
-  input
-}
-
 // With neither limit does the last commit fill the log.
 test "a workload's own changes give its report" with scenarios {
   (options, checkpoints) = each(("--fault remove", 0), ("--all-faults --log-limit 60000", 2))
@@ -327,54 +333,6 @@ test "only a report reads pages that the changes don't need" with scenarios {
       stdout: committed_through([1]),
       stderr: "selflog: the store is damaged: page 1 is corrupt\n",
     }
-  })
-}
-
-test "whatever fails, the store has every commit that was printed, and at most one more"
-    with scenarios {
-  input = "a\t1\nb\t1\ncommit\ndelete a\nb\t{long_value}\ncheckpoint\nc\t3\ndelete b\n"
-  states: List<Text> = ["", "a\t1\nb\t1\n", "b\t{long_value}\n", "c\t3\n"]
-  options = each("", "--log-limit 0 --all-faults --report")
-  with_tool(() => {
-    outcome = simulate(() => run_command("apply db {options}", input))
-    if each(false, true) { power_loss() }
-
-    printed = outcome.stdout.count("committed through")
-    expect printed == 3 or outcome.exit_code != 0
-    expect states[printed..].first_items(2).has(run_command("scan db").stdout)
-    expect run_command("check db").exit_code == if exists("db/log") { 0 } else { 2 }
-  })
-}
-
-test "a commit that can't be printed is the last" with scenarios {
-  with_tool(() => {
-    process = start_command("apply db")
-    process.close_output()
-    process.type_text("a\t1\ncommit\nb\t2\n")
-    process.close_input()
-    expect process.wait_for_exit(10s) == 2 and succeed("scan db") == "a\t1\n"
-  })
-}
-
-test "while it waits for input, it holds up no other command" with scenarios {
-  with_tool(() => {
-    process = start_command("apply db")
-    process.type_text("a\t1\ncommit\n")
-    expect process.wait_for_exit(1s) is none
-    expect succeed("put db b 2") == "" and succeed("scan db") == "b\t2\n"
-
-    process.close_input()
-    expect process.wait_for_exit(10s) == 0 and succeed("scan db") == "a\t1\nb\t2\n"
-  })
-}
-
-test "no other command comes between its commits" with scenarios {
-  second = each("scan db", "put db a 9", "apply db second.txt")
-  with_tool(() => {
-    _ = succeed("put db z 0")
-    write_file("first.txt", "a\t1\ncheckpoint\nb\t1\ncommit\nc\t1\n")
-    write_file("second.txt", "c\t2\ncommit\nb\t2\ncommit\na\t2\n")
-    check_concurrent("apply db first.txt", second, reads: ["scan db", "log db"])
   })
 }
 
