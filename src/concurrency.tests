@@ -5,18 +5,24 @@ import sim
 import server/scenarios { CommandResult, check_concurrent, run_command, start_command, write_file }
 import ./tool { StoreCommand, by_hand, files_in, succeed, with_store, with_tool }
 
-test "two commands at once act as if one ran after the other" (
-  first: StoreCommand,
-  second: StoreCommand,
-) with scenarios {
-  with_store(() => check_concurrent(first.arguments, second.arguments, reads: ["scan db"]))
+test "two commands at once act as if one ran after the other" with scenarios {
+  (first, second) = (each(StoreCommand.all), each(StoreCommand.all))
+  with_store(
+    () => check_concurrent(
+      first.arguments,
+      second.arguments,
+      reads: ["scan db"],
+      first_input: first.input,
+      second_input: second.input,
+    )
+  )
 }
 
 test "a reader that saves the log afresh loses nothing of a command beside it" with scenarios {
   second = each(StoreCommand.all)
   with_store(() => {
     write_file("db/log.unsynced", "")
-    check_concurrent("scan db", second.arguments, reads: ["scan db"])
+    check_concurrent("scan db", second.arguments, reads: ["scan db"], second_input: second.input)
   })
 }
 

@@ -86,8 +86,13 @@ test "no command changes a store that recovery refuses, even to drop a torn end"
     write_file("db/log", log)
     write_file("db/pages", pages)
     write_file("db/log.unsynced", "")
-    expect run_command(command.arguments)
-      == failure(3, "the store is damaged: the page file is missing or too short")
+    expect run_command(command.arguments, command.input)
+      == if command is :workload {
+        failure(2, "a workload needs a new store, and that folder has one already")
+      } else {
+        failure(3, "the store is damaged: the page file is missing or too short")
+      }
+
     expect file_bytes("db/log") == log and file_bytes("db/pages") == pages
   })
 }

@@ -19,11 +19,13 @@ pub fn with_store(scene: fn()) {
 pub const long_value = "v".repeat(5000)
 
 // Every command that writes, and one that reads.
-pub table StoreCommand | arguments: Str {
+pub table StoreCommand | arguments: Str | input: Str = "" {
   put                  | "put db a 3"
   put_long             | "put db b {long_value}"
   delete               | "delete db a"
   checkpoint           | "checkpoint db"
+  apply                | "apply db"     | "c\t4\ncommit\ndelete b\n"
+  workload             | "workload db --operations 5"
   scan                 | "scan db"
 }
 
