@@ -1,10 +1,54 @@
 # selflog
 
-A key-value store whose log records check themselves. For each change to a page it makes four descriptions: the operation's own record, a byte difference, a list of moved ranges and a whole image. It replays each against the old page, and logs the smallest that gives the new page exactly. So a mistake in an operation's replay shows up as a reported mismatch when the change is made, and not as a corrupt page after a crash.
+selflog is a key-value store whose log records check themselves. It's for people who add page operations to a database, where a mistake in an operation's replay can stay hidden until someone crashes.
 
-## Running it
+For each change to a page, selflog makes four descriptions: the operation's own record, a byte difference, a list of moved ranges and a whole image. It replays each against the old page, and logs the smallest that gives the new page exactly. So a mistake in replay shows up as a reported mismatch when the change is made, and not as a corrupt page after a crash.
+
+## Catching a faulty replay
+
+A workload fills a new store with made-up puts and deletes. Each of the tree's eight page operations has a deliberately faulty replay, which `--fault NAME` turns on. This builds the program, and runs a workload with two faults in the new folder `trial`:
 
     stet build -o selflog
+    ./selflog workload trial --operations 900 --keys 200 --fault remove --fault append
+
+```text
+900 mixed operations in 9 commits made 911 page changes and 0 checkpoints
+
+description         matched  logged    bytes  bytes if used alone
+image                   896       0        0            2,634,856
+difference              896      63      498              293,246
+moves                   896     332    8,826              106,888
+operation               568     501   68,369            1,097,356
+all four                        896   77,693
+required images                  15   37,215
+headers, checksums                     9,722
+whole log                       911  124,630
+
+operation  changes  mismatches  first mismatch                    planted fault
+format          36           0  -                                 -
+insert         429           0  -                                 -
+remove         324         324  page 2, generation 10, byte 3509  leaves the cell's bytes behind
+overwrite       63           0  -                                 -
+compact         25           0  -                                 -
+truncate         9           0  -                                 -
+append           5           4  page 3, generation 140, byte 4    doesn't close the holes first
+link            20           0  -                                 -
+
+recovery reproduced every page from every log
+sound: 101 keys, 2 levels, 15 pages (6 free)
+```
+
+The second table shows that both faults were caught, and where each first showed. Those changes were logged in another way, so the last two lines find the store sound.
+
+The first table gives the log's size. Its first four rows count the changes for which the logger had a choice. "Bytes if used alone" is what those would have taken with only that description, and an image wherever it didn't match. "Required images" are pages' first changes after a checkpoint. They make up most of a large tree's log, and a higher `--log-limit` means fewer of them.
+
+`--all-faults` turns on every fault, and `./selflog workload --help` lists the patterns and sizes. Each workload needs a folder with no store in it. It makes about 100,000 operations a second at its default size, and about 30,000 on a tree of a million keys.
+
+## Adding a page operation
+
+Add a case and a new code in src/operations.stet, and the compiler lists the matches to extend there and in src/faults.stet. Have src/tree.stet use it, and run the workloads. If its record ever replays wrongly, the report says where, the exit code is 4, and the store is still sound. Then add its two rows to the fingerprints in src/operations.tests, since logs on disk need its replay to stay as it is.
+
+## Using a store by hand
 
     ./selflog put fruit pear green
     ./selflog put fruit apple red
@@ -12,18 +56,100 @@ A key-value store whose log records check themselves. For each change to a page 
     ./selflog delete fruit pear
     ./selflog put fruit -- fig -h # a key or a value that starts with a dash follows --
     ./selflog scan fruit          # every key and value, in order
-    ./selflog apply fruit FILE    # many changes, from FILE or else standard input
+    printf 'plum\tred\ndelete fig\n' | ./selflog apply fruit  # many changes at once
     ./selflog log fruit           # the records since the last checkpoint
     ./selflog checkpoint fruit    # moves them into the page file
     ./selflog check fruit         # verifies the whole tree
+
+The exit code is 1 for a key that `get` doesn't find, 2 for a wrong command line, a bad line of input or a failed file operation, 3 for a damaged store, and 4 if a workload or `apply` finds a bug that wasn't planted.
+
+## What's proved
+
+The proofs are about pages, their records, and the calls that the program makes. "What's only tested" says what they leave out.
+
+### Logging
+- Every record that the logger makes replays to the new page byte for byte. For an image, that's proved for every page. The other three descriptions are checked on every change, and dropped if they don't match.
+- A page's first record after a checkpoint is an image. Each later one is the smallest of the four descriptions that match.
+- A record is made for the generation that its page is at, in memory or as read from the disk. A new page's is 0.
+- All four descriptions of every change are tried, and each mismatch that no planted fault explains is counted.
+- Replay ends and doesn't panic, however wrong the record is.
+
+### The tree
+- A split picks a place with two cells on each side.
+
+### Recovery
+- If recovery succeeds, it has applied every record of the log, apart from a dropped end, once and in order. Each page's first was an image, and each later one was for exactly the generation that the one before it made. The pages in memory are those that this replay makes. src/history.stet states this rule.
+- A page that's new since the checkpoint started at generation 0. Every other page with records was read from the disk, and was either unreadable or at a generation that its records cover.
+- Recovery never refuses the records that the logger made as being out of order or replaying wrongly.
+
+### Files
+- The bytes that are made of a commit, a log's header or a page read back as the same thing. A log that's accepted gives its commits in order, up to the first that isn't whole.
+- If the log's header lists checksums, an intact page from the disk is accepted exactly when its checksum is the listed one.
+- A checkpoint saves a header that lists every page: a changed one as it was written, and any other as the last header had it, if that had a list.
+- When recovery accepts a log, it tries to print one warning if it drops the end, and otherwise none. A log isn't saved without that end until the warning has been printed, and a reader never cuts it off.
+- A commit that succeeds has added all of its records to the log in one piece, and then synced it.
+- Before a checkpoint replaces the log, it has written every changed page to the page file, and synced that file after the last write.
+- A command takes a lock before it reads either file.
+- A command opens its store's folder just once, and changes files only through that handle, never by a path.
+- Opening a store doesn't rewrite its log until recovery has accepted it.
+
+### Workloads and `apply`
+- A workload tries recovery from its log before each checkpoint that it takes, and after its last commit. So does `apply --report`.
+- The line that `scan` makes of any key and value is one line, and `apply` reads it as a put of exactly those bytes.
+- `apply` skips empty lines and lines that start with `#`, and no others.
+- It doesn't create, lock or change the store until the input has been accepted, and takes the lock only once.
+- It prints nothing of a commit until that has succeeded, and begins no commit until each earlier one has succeeded and been printed.
+- A run of `apply` that succeeds has made as many commits as it read.
+
+## What's checked at run time
+
+- Log frames and pages have checksums, and each record has one of the page that it should make.
+- The log and the page file have to be from the same store and checkpoint, and each page that's read has to match the log's header.
+- A workload recovers from each log that it writes and compares that log's pages. At the end, it compares every key and value with what it put.
+- `apply --report` recovers from each log in the same way, and then checks the whole tree. It doesn't compare keys and values.
+
+## What's only tested
+
+Nothing in this section is proved. The two largest gaps are that a key reads back with the value that was put, and what a crash leaves on the disk.
+
+### Keys and pages
+- The B+ tree and the layout of its pages agree with plain models, with and without the faults.
+- Keys and values are stored as they were typed, even if they aren't UTF-8. None that looks like an option makes a command succeed without doing its job.
+- New keys with short values take at most about a page each, in any order.
+- The differences, moves and images are small, and the report's figures are right.
+- The user is told of a mismatch. One that wasn't planted gives the warning of `put` and `delete`, and exit code 4 from a workload or `apply`.
+
+### Crashes
+- A commit is all or nothing, with a simulated kill, power cut or disk failure at each file operation, and with real kills.
+- A power cut doesn't take back what a reader has seen, even after a failed sync.
+- A store keeps its commits and opens, whatever fails while it changes format.
+- A sound store passes recovery's other checks, and so opens. Recovery looks for each page in the right place on the disk.
+
+### Damage and earlier builds
+- Damaged files, and files from another store or checkpoint, are refused, apart from the cases below and in NOTES.md. A refused store is left alone in every way.
+- A torn end is told from damage, shifted or not, and its warning has the right words.
+- Different pages get different checksums, though about one wrong page in four billion would pass.
+- Stores that earlier builds wrote (src/golden/stores) still read the same, and a checkpoint lists the right checksums for their unchanged pages. Each operation replays a sample to the same bytes as it did in the first build.
+
+### Sharing a store
+- A command takes the right lock, and holds it to the end, so two at once act as if one ran after the other.
+- Short readers can't keep a writer out, and a waiting writer can't hang a `scan` that's piped into `get`s.
+- A command finishes on the store that it opened when another takes its place.
+- A new page file gets the log's permissions, and is at no moment more open.
+
+### Workloads and `apply`
+- The store takes no checkpoint of its own during either, so no log is passed over when they try recovery.
+- `apply` splits its input into lines, refuses the bad ones, and gets each line's change into the right commit.
+- A whole run does and prints the same with comments as with empty lines.
+- It prints each commit and every mismatch in the right words, with the right line number. After a crash, the store has the commits that it printed and at most one more.
+
+## A store's files
 
 A store is a folder with two files, `log` and `pages`. Every command begins by recovering from them. An empty third, `log.unsynced`, marks a commit that may not have reached the disk. The first checkpoint makes `pages`, with the log's permissions whatever the umask, and with its owner and group where this user may set them. From then on each file keeps its own.
 
 Hard links, as from `cp -al`, make no backup. The two folders share their files, and once either has checkpointed a change, the other is refused as damaged, even if it's the original. Copy the files while no writer is running.
 
-The exit code is 1 for a key that `get` doesn't find, 2 for a wrong command line, a bad line of input or a failed file operation, 3 for a damaged store, and 4 if a workload or `apply` finds a bug that wasn't planted.
-
-## Your own changes
+## Many changes with `apply`
 
 `apply STORE [FILE]` reads FILE, or else standard input, and creates the store if there's none.
 
@@ -75,7 +201,9 @@ The log's header lists a checksum for each page, and a command that reads a page
 
 The list takes 4 bytes a page. For each GB of pages, that adds 1 to 2 ms to a `get` or a `put`.
 
-Stores from earlier builds have no such list. They read the same and take writes, and reading never converts one. The next checkpoint does, whether it's asked for or the log is full, and reads every page once to do so. From then on, earlier builds refuse the store, as they do a new one.
+## Stores from earlier builds
+
+An earlier build's store has no list of checksums. It reads the same and takes writes, and reading never converts it. The next checkpoint does, whether it's asked for or the log is full, and reads every page once to do so. From then on, earlier builds refuse the store, as they do a new one.
 
 Until that checkpoint, such a store is unprotected against any intact block with the right page number, and `check` may call it sound:
 - an older copy of a page, or the same page of another store
@@ -102,106 +230,3 @@ If a whole commit of this log lies past the damage, commands exit with 3 and cha
 The opposite mistake is rare. Where a torn commit holds pieces of another log, there's about one chance in 4,000 for each MiB of that log that they pass for shifted commits, and the store is refused. So may pieces from a longer, diverged copy of this very store. Cutting the log at the byte that the message names then opens it.
 
 A log that ends exactly after its header or a commit gives no warning, even if it once had more.
-
-## Workloads
-
-`workload` fills a new store with made-up puts and deletes. Each of the tree's eight page operations has a deliberately faulty replay, which `--fault NAME` turns on, or `--all-faults` for all of them. `./selflog workload --help` lists the patterns and sizes.
-
-    ./selflog workload trial --operations 900 --keys 200 --fault remove --fault append
-
-```text
-900 mixed operations in 9 commits made 911 page changes and 0 checkpoints
-
-description         matched  logged    bytes  bytes if used alone
-image                   896       0        0            2,634,856
-difference              896      63      498              293,246
-moves                   896     332    8,826              106,888
-operation               568     501   68,369            1,097,356
-all four                        896   77,693
-required images                  15   37,215
-headers, checksums                     9,722
-whole log                       911  124,630
-
-operation  changes  mismatches  first mismatch                    planted fault
-format          36           0  -                                 -
-insert         429           0  -                                 -
-remove         324         324  page 2, generation 10, byte 3509  leaves the cell's bytes behind
-overwrite       63           0  -                                 -
-compact         25           0  -                                 -
-truncate         9           0  -                                 -
-append           5           4  page 3, generation 140, byte 4    doesn't close the holes first
-link            20           0  -                                 -
-
-recovery reproduced every page from every log
-sound: 101 keys, 2 levels, 15 pages (6 free)
-```
-
-The first four rows count the changes for which the logger had a choice. "Bytes if used alone" is what those would have taken with only that description, and an image wherever it didn't match. "Required images" are pages' first changes after a checkpoint. They make up most of a large tree's log, and a higher `--log-limit` means fewer of them.
-
-A workload makes about 100,000 operations a second at its default size, and about 30,000 on a tree of a million keys.
-
-## Adding a page operation
-
-Add a case and a new code in src/operations.stet, and the compiler lists the matches to extend there and in src/faults.stet. Have src/tree.stet use it, and run the workloads. If its record ever replays wrongly, the report says where, the exit code is 4, and the store is still sound. Then add its two rows to the fingerprints in src/operations.tests, since logs on disk need its replay to stay as it is.
-
-## What's proved
-
-Two gaps apply throughout:
-- The proofs are about pages and their records. That a key reads back with the value that was put is only tested.
-- They cover the calls that the program makes. What a crash leaves on the disk is only tested.
-
-Logging:
-- Every record that the logger makes replays to the new page byte for byte. For an image, that's proved for every page. The other three descriptions are checked on every change, and dropped if they don't match.
-- A page's first record after a checkpoint is an image. Each later one is the smallest of the four descriptions that match.
-- A record is made for the generation that its page is at, in memory or as read from the disk. A new page's is 0.
-- All four descriptions of every change are tried, and each mismatch that no planted fault explains is counted. Telling the user is only tested.
-- Replay ends and doesn't panic, however wrong the record is.
-
-Recovery (src/history.stet states the rule):
-- If recovery succeeds, it has applied every record of the log, apart from a dropped end, once and in order. Each page's first was an image, and each later one was for exactly the generation that the one before it made. The pages in memory are those that this replay makes.
-- A page that's new since the checkpoint started at generation 0. Every other page with records was read from the disk, and was either unreadable or at a generation that its records cover. That the read looks in the right place is only tested.
-- Recovery never refuses the records that the logger made as being out of order or replaying wrongly. That a sound store passes its other checks, and so opens, is only tested.
-
-Files:
-- The bytes that are made of a commit, a log's header or a page read back as the same thing. A log that's accepted gives its commits in order, up to the first that isn't whole. Telling a torn end from damage, shifted or not, is only tested.
-- If the log's header lists checksums, an intact page from the disk is accepted exactly when its checksum is the listed one. That different pages get different checksums is only tested, and about one wrong page in four billion would pass.
-- A checkpoint saves a header that lists every page: a changed one as it was written, and any other as the last header had it. What it lists for the unchanged pages of an earlier build's store is only tested.
-- When recovery accepts a log, it tries to print one warning if it drops the end, and otherwise none. A log isn't saved without that end until the warning has been printed, and a reader never cuts it off. The warning's words are only tested.
-- A commit that succeeds has added all of its records to the log in one piece, and then synced it.
-- Before a checkpoint replaces the log, it has written every changed page to the page file, and synced that file after the last write.
-- A command takes a lock before it reads either file. That it's the right lock, and is held to the end, is only tested.
-- A command opens its store's folder just once, and changes files only through that handle, never by a path. That it then finishes on that store when another takes its place is only tested.
-- Opening a store doesn't rewrite its log until recovery has accepted it. That a refused store is left alone in every other way is only tested.
-
-`apply`:
-- The line that `scan` makes of any key and value is one line, and is read as a put of exactly those bytes.
-- Empty lines and lines that start with `#` are skipped, and no others are. That a whole run does and prints the same with comments as with empty lines is only tested.
-- It doesn't create, lock or change the store until the input has been accepted, and takes the lock only once. Which lines are bad is only tested.
-- It prints nothing of a commit until that has succeeded, and begins no commit until each earlier one has succeeded and been printed. The words and the line numbers are only tested.
-- A run that succeeds has made as many commits as it read.
-- Splitting the input into lines, and getting each line's change into the right commit, is only tested.
-
-## What's checked at run time
-
-- Log frames and pages have checksums, and each record has one of the page that it should make.
-- The log and the page file have to be from the same store and checkpoint, and each page that's read has to match the log's header.
-- A workload recovers from each log that it writes and compares that log's pages, and at the end compares every key and value with what it put. It's proved to do the first before each checkpoint that it takes and after its last commit. That the store takes no other checkpoint is only tested.
-- `apply --report` recovers from each log in the same way, with the same proof, and then checks the whole tree. It doesn't compare keys and values.
-
-## What's only tested
-
-- The B+ tree and the layout of its pages, against plain models, with and without the faults.
-- That new keys with short values take at most about a page each, in any order. It's proved only that a split picks a place with two cells on each side.
-- That stores which earlier builds wrote (src/golden/stores) still read the same, and that each operation replays a sample to the same bytes as it did in the first.
-- That a mismatch which wasn't planted gives the warning of `put` and `delete`, and exit code 4 from a workload or `apply`.
-- That `apply` prints every mismatch with its line, and after a crash has the commits that it printed and at most one more.
-- That damaged files, and files from another store or checkpoint, are refused, apart from the cases above and in NOTES.md.
-- That a store keeps its commits and opens, whatever fails while it changes format.
-- That no key or value which looks like an option makes a command succeed without doing its job.
-- That a commit is all or nothing, with a simulated kill, power cut or disk failure at each file operation, and with real kills.
-- That a power cut doesn't take back what a reader has seen, even after a failed sync.
-- That keys and values are stored as they were typed, even if they aren't UTF-8.
-- That a new page file gets the log's permissions, and is at no moment more open.
-- That two commands at once act as if one ran after the other.
-- That short readers can't keep a writer out, and that a waiting writer can't hang a `scan` that's piped into `get`s.
-- How small the differences, moves and images are, and the report's figures.
